@@ -1,0 +1,125 @@
+// A clip says when an emitter runs, and how fast. It works like a clip of film: trimming hides a
+// part of it and leaves the rest as it was, and moving it takes its keyframes along.
+import json { Json }
+
+pub const frames_per_second = 60
+pub const max_frames = 600
+pub const max_rate = 1200
+pub const max_keys = 32
+
+// A keyframe that's been trimmed away still moves with its clip, so it can be off the timeline.
+const earliest_key = -max_frames
+const latest_key = 2 * max_frames
+
+pub type Frame = Int where 0 <= it <= max_frames
+pub type KeyFrame = Int where earliest_key <= it <= latest_key
+
+// This is in particles a second.
+pub type Rate = Int where 0 <= it <= max_rate
+
+pub data Key is Json { frame: KeyFrame, rate: Rate }
+
+// The clip runs from `start` up to `end`, which it doesn't include.
+pub data Clip is Json { start: Frame, end: Frame, keys: List<Key> }
+  where start < end and 1 <= keys.size <= max_keys and are_in_order(keys)
+
+// Particles are numbered from the first keyframe, so each keeps its number when the clip is trimmed
+// or moved.
+pub data Birth { frame: Frame, number: Int }
+
+fn are_in_order(keys: [Key]) -> Bool {
+  for later in 1..keys.size {
+    if keys[later - 1].frame >= keys[later].frame { return false }
+  }
+
+  true
+}
+
+pub fn Clip.steady(start: Frame, end: Frame, rate: Rate) -> Clip {
+  require start < end
+
+  Clip { start, end, keys: [Key { frame: start, rate }] }
+}
+
+// The rate follows a straight line from each keyframe to the next, and is level outside them.
+pub fn Clip.rate_at(self, frame: Int) -> Rate {
+  next = @keys.find_where(key => key.frame > frame) else return @keys[@keys.size - 1].rate
+  if next == 0 { return @keys[0].rate }
+  (before, after) = (@keys[next - 1], @keys[next])
+  climb = (after.rate - before.rate) * (frame - before.frame)
+  before.rate + climb / (after.frame - before.frame)
+}
+
+// Each frame adds its rate to a running total, and a particle is born as the total passes each
+// multiple of the frame rate.
+pub fn Clip.births(self) -> List<Birth> {
+  var births = List<Birth>(), total = @total_before(@start)
+  for frame in @start..@end {
+    first = total.ceil_div(frames_per_second)
+    total += @rate_at(frame)
+    for number in first..total.ceil_div(frames_per_second) { births.push(Birth { frame, number }) }
+  }
+
+  births
+}
+
+pub fn Clip.birth_count(self) -> Int {
+  @total_before(@end).ceil_div(frames_per_second)
+    - @total_before(@start).ceil_div(frames_per_second)
+}
+
+// The total is zero at the first keyframe, and negative before it.
+fn Clip.total_before(self, frame: Frame) -> Int {
+  first = @keys[0]
+  if frame <= first.frame { return (frame - first.frame) * first.rate }
+  var total = 0
+  for earlier in first.frame..frame { total += @rate_at(earlier) }
+  total
+}
+
+pub fn Clip.trim_start(edit self, frame: Int) {
+  claim @keys == old @keys and @end == old @end
+
+  @start = frame.clamp(0, @end - 1)
+}
+
+pub fn Clip.trim_end(edit self, frame: Int, length: Frame) {
+  claim @keys == old @keys and @start == old @start
+
+  @end = max(min(frame, length), @start + 1)
+}
+
+// Moves the clip as far as it can go toward `distance`, on a timeline that has `length` frames.
+pub fn Clip.move_by(edit self, distance: Int, length: Frame) {
+  most_left = min(@start, @keys[0].frame - earliest_key)
+  most_right = min(max(length - @end, 0), latest_key - @keys[@keys.size - 1].frame)
+  step = distance.clamp(-most_left, most_right)
+  keys = @keys.map(key => Key { ..key, frame: key.frame + step })
+  self = Clip { start: @start + step, end: @end + step, keys }
+}
+
+// Returns the position of the keyframe at this frame, which is added unless there already is one.
+// It's none if the clip has no room for another.
+pub fn Clip.add_key(edit self, frame: Frame) -> Int? {
+  if @keys.find_where(key => key.frame == frame) is some(position) { return position }
+  if @keys.size == max_keys { return none }
+  position = @keys.count(key => key.frame < frame)
+  key = Key { frame, rate: @rate_at(frame) }
+  @keys.insert(position, key)
+  position
+}
+
+// A keyframe stops at its neighbors, so it keeps its position in the list. It also stops at the
+// clip's ends, unless it's already outside them.
+pub fn Clip.move_key(edit self, position: Int, frame: Int, rate: Int) {
+  key = copy (@keys.get(position) else return)
+  var earliest = min(@start, key.frame), latest = max(@end, key.frame)
+  if position > 0 { earliest = max(earliest, @keys[position - 1].frame + 1) }
+  if @keys.get(position + 1) is some(next) { latest = min(latest, next.frame - 1) }
+  @keys[position] = Key { frame: frame.clamp(earliest, latest), rate: rate.clamp(0, max_rate) }
+}
+
+// The last keyframe stays, since the clip would have no rate without it.
+pub fn Clip.remove_key(edit self, position: Int) {
+  if @keys.size > 1 and 0 <= position < @keys.size { _ = @keys.remove(position) }
+}

@@ -1,0 +1,99 @@
+fn ramp() -> Clip {
+  Clip { start: 10, end: 70, keys: [Key { frame: 20, rate: 0 }, Key { frame: 60, rate: 120 }] }
+}
+
+type Edit =
+  | trim_start(Frame)
+  | trim_end(Frame)
+  | move_by(i16)
+  | add_key(Frame)
+  | move_key(u8, i16, i16)
+  | remove_key(u8)
+
+fn edited(edits: [Edit]) -> Clip {
+  var clip = ramp()
+  for step in edits {
+    match step {
+      :trim_start(frame) => clip.trim_start(frame)
+      :trim_end(frame) => clip.trim_end(frame, max_frames)
+      :move_by(distance) => clip.move_by(distance, max_frames)
+      :add_key(frame) => _ = clip.add_key(frame)
+      :move_key(position, frame, rate) => clip.move_key(position % 4, frame, rate)
+      :remove_key(position) => clip.remove_key(position % 4)
+    }
+  }
+
+  clip
+}
+
+test "the rate is level outside the keyframes, and straight between them" {
+  expect [0, 20, 30, 50, 60, 99].map(frame => ramp().rate_at(frame)) == [0, 0, 30, 90, 120, 120]
+}
+
+test "a steady clip spaces its particles evenly, from its first frame" {
+  expect Clip.steady(5, 65, 4).births().map(birth => birth.frame) == [5, 20, 35, 50]
+  expect Clip.steady(0, 2, 180).births().map(birth => birth.frame) == [0, 0, 0, 1, 1, 1]
+  expect Clip.steady(0, 60, 0).births().is_empty()
+}
+
+test "a ramp emits the area under it" {
+  // The slope gives 0 + 3 + … + 117 = 2340, and the ten level frames 1200, in sixtieths.
+  expect ramp().births().size == 59
+}
+
+test "the count is the number of births, after any edits" (edits: List<Edit>) {
+  clip = edited(edits)
+  expect clip.birth_count() == clip.births().size
+}
+
+test "trimming only hides births" (edits: List<Edit>, start: Frame, end: Frame) {
+  var whole = edited(edits)
+  whole.trim_start(0)
+  whole.trim_end(max_frames, max_frames)
+  var trimmed = copy whole
+  trimmed.trim_start(start)
+  trimmed.trim_end(end, max_frames)
+  expect trimmed.births() == whole.births().filter(it => trimmed.start <= it.frame < trimmed.end)
+}
+
+test "moving a clip moves each birth with it" (edits: List<Edit>, distance: i16) {
+  before = edited(edits)
+  var after = copy before
+  after.move_by(distance, max_frames)
+  step = after.start - before.start
+  expect after.births() == before.births().map(it => Birth { ..it, frame: it.frame + step })
+}
+
+test "a clip stops at the ends of the timeline, and keeps at least a frame" {
+  var clip = ramp()
+  clip.move_by(500, 120)
+  expect (clip.start, clip.end, clip.keys[0].frame) == (60, 120, 70)
+  clip.move_by(-500, 120)
+  expect (clip.start, clip.end, clip.keys[0].frame) == (0, 60, 10)
+  clip.trim_start(99)
+  clip.trim_end(3, 120)
+  expect (clip.start, clip.end) == (59, 60)
+}
+
+test "a new keyframe lies on the line, and isn't added twice" {
+  var clip = ramp()
+  expect clip.add_key(30) == 1
+  expect clip.add_key(30) == 1
+  expect clip.keys.map(key => (key.frame, key.rate)) == [(20, 0), (30, 30), (60, 120)]
+}
+
+test "a full clip takes no more keyframes" {
+  var clip = Clip.steady(0, 100, 5)
+  for frame in 1..max_keys { expect clip.add_key(frame) == frame }
+  expect clip.add_key(50) is none
+}
+
+test "a keyframe stops at its neighbor and at the clip's end, and the last one stays" {
+  var clip = ramp()
+  clip.move_key(0, 99, -5)
+  clip.move_key(1, 99, 9999)
+  expect clip.keys == [Key { frame: 59, rate: 0 }, Key { frame: 70, rate: max_rate }]
+  clip.remove_key(0)
+  clip.remove_key(0)
+  expect clip.keys == [Key { frame: 70, rate: max_rate }]
+}
