@@ -1,0 +1,123 @@
+// An effect is the document that an artist edits.
+import json { Json }
+import ./clip { Clip, frames_per_second }
+import ./spray { Spray }
+
+pub const screen_width = 640
+pub const screen_height = 360
+pub const max_emitters = 8
+pub const max_bursts = 2
+pub const max_limit = 5000
+
+// Every particle is worked out again at each edit, and more than this would make editing sluggish.
+pub const max_particles = 30_000
+
+pub type Seconds = Int where 1 <= it <= 10
+pub type Limit = Int where 0 <= it <= max_limit
+pub type Importance = Int where 1 <= it <= 5
+pub type BurstSize = Int where 1 <= it <= 60
+pub type Seed = Int where 0 <= it <= 999_999
+pub type EmitterId = Int where 0 <= it < max_emitters
+pub type Name = Text where it.char_count() <= 40, "A name can have up to 40 characters."
+
+pub type Across = Int where 0 <= it <= screen_width
+pub type Down = Int where 0 <= it <= screen_height
+
+// These are in degrees. A direction of 0 is straight up, and 90 is to the right.
+pub type Direction = Int where -180 <= it <= 180
+pub type Spread = Int where 0 <= it <= 360
+
+// Particles start anywhere in a box that's centered on x and y.
+pub data Source is Json {
+  x: Across,
+  y: Down,
+  width: Across = 0,
+  height: Down = 0,
+  direction: Direction = 0,
+  spread: Spread = 360,
+}
+
+// What a particle turns into when it dies.
+pub data Burst is Json { count: BurstSize, spray: Spray, keeps_color: Bool = true }
+
+// The emitter's own particles die into the first of its bursts, and those into the second.
+pub data Emitter is Json {
+  key id: EmitterId,
+  name: Name,
+  importance: Importance,
+  seed: Seed,
+  clip: Clip,
+  source: Source,
+  spray: Spray,
+  bursts: List<Burst> = [],
+  is_muted: Bool = false,
+} where bursts.size <= max_bursts
+
+// The first emitter is drawn in front.
+pub data Effect is Json { name: Name, seconds: Seconds, limit: Limit, emitters: List<Emitter> }
+  where emitters.size <= max_emitters and have_their_own_ids(emitters)
+
+// An effect that's small enough to edit.
+pub type Workable = Effect where it.most_particles() <= max_particles, "has too many particles"
+
+fn have_their_own_ids(emitters: [Emitter]) -> Bool {
+  Set.of(emitters.map(emitter => emitter.id)).size == emitters.size
+}
+
+pub fn Emitter.title(self) -> Text {
+  if @name.is_blank() { "Unnamed" } else { @name }
+}
+
+// Counts one particle along with everything that it leads to.
+pub fn family_size(bursts: [Burst]) -> Int {
+  var size = 1
+  for burst in reverse bursts { size = 1 + burst.count * size }
+  size
+}
+
+pub fn Effect.length(self) -> clip.Frame { @seconds * frames_per_second }
+
+// This counts muted emitters too, so that there's always room to unmute one.
+pub fn Effect.most_particles(self) -> Int {
+  @emitters.sum(emitter => emitter.clip.birth_count() * family_size(emitter.bursts))
+}
+
+pub fn Effect.emitter(self, id: EmitterId) -> edit Emitter? {
+  @emitters.first_where(emitter => emitter.id == id)
+}
+
+// Adds a copy in front, with its own id and name. Returns the id, or none if the effect is full.
+pub fn Effect.add(edit self, model: Emitter) -> EmitterId? {
+  for id in 0..max_emitters {
+    if @emitters.any(emitter => emitter.id == id) { continue }
+    emitter = Emitter { ..model, id, name: @unused_name(model.name) }
+    @emitters.insert(0, emitter)
+    return id
+  }
+
+  none
+}
+
+fn Effect.unused_name(self, wanted: Name) -> Name {
+  var name = wanted, number = 1
+  while @emitters.any(emitter => emitter.name == name) {
+    number += 1
+    name = "{wanted.first_bytes(36)} {number}"
+  }
+
+  name
+}
+
+pub fn Effect.remove(edit self, id: EmitterId) { @emitters.retain(emitter => emitter.id != id) }
+
+// Clips are trimmed to the new length. One that would be lost altogether is moved in first.
+pub fn Effect.set_seconds(edit self, seconds: Seconds) {
+  @seconds = seconds
+  length = @length()
+  for edit emitter in @emitters {
+    edit clip = emitter.clip
+    if clip.start >= length { clip.move_by(length - clip.end, length) }
+    clip.trim_start(min(clip.start, length - 1))
+    clip.trim_end(clip.end, length)
+  }
+}

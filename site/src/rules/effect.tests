@@ -1,0 +1,41 @@
+import ./helpers { effect_of, plain_burst, plain_emitter }
+
+test "an effect's size counts every generation" {
+  // Each of the 60 has 5 children and 15 grandchildren.
+  parents = plain_emitter(0, bursts: [plain_burst(5, 10), plain_burst(3, 10)])
+  expect effect_of([parents, plain_emitter(1)]).most_particles() == 60 * 21 + 60
+}
+
+test "an effect with too many particles isn't workable" {
+  largest = effect_of([plain_emitter(0, rate: 1000, bursts: [plain_burst(29, 10)])])
+  expect Workable.of(largest) is not none
+  expect Workable.of(effect_of(largest.emitters + [plain_emitter(1, rate: 1)])) is none
+}
+
+test "a new emitter goes in front, with a free id and name, until the effect is full" {
+  var effect = effect_of([plain_emitter(0), plain_emitter(2)])
+  expect effect.add(plain_emitter(2)) == 1
+  expect effect.emitters.map(it => it.name) == ["Emitter 2 2", "Emitter 0", "Emitter 2"]
+  for id in 3..max_emitters { expect effect.add(plain_emitter(2)) == id }
+  expect effect.add(plain_emitter(2)) is none
+}
+
+test "shortening an effect keeps every clip on the timeline" {
+  var effect = effect_of([
+    plain_emitter(0, start: 10, end: 50),
+    plain_emitter(1, start: 30, end: 100),
+    plain_emitter(2, start: 150, end: 170),
+    plain_emitter(3, start: 60, end: 180),
+  ])
+
+  effect.set_seconds(1)
+  spans = effect.emitters.map(it => (it.clip.start, it.clip.end))
+  expect spans == [(10, 50), (30, 60), (40, 60), (0, 60)]
+}
+
+test "an effect reads back from JSON, unless two emitters share an id" {
+  effect = effect_of([plain_emitter(0, bursts: [plain_burst(5, 10)]), plain_emitter(1)])
+  text = json.encode(effect)
+  expect json.try_decode<Effect>(text) == effect
+  expect json.try_decode<Effect>(text.replace(`"id":1`, `"id":0`)) is none
+}
