@@ -38,8 +38,9 @@ pub type Sway = Int where 0 <= it <= 40
 // This is in tenths. At 10, a particle that isn't falling loses 63% of its speed each second.
 pub type Drag = Int where 0 <= it <= 80
 
-// This is in frames.
-pub type Life = Int where 1 <= it <= 240
+// A life is counted in frames.
+pub const max_life = 240
+pub type Life = Int where 1 <= it <= max_life
 
 // Each particle has its own speed and life, from somewhere between the two ends.
 pub data Speeds is Json { low: Speed, high: Speed } where low <= high

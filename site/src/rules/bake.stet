@@ -1,0 +1,98 @@
+// Baking turns an effect into its swarm. It knows nothing of the playhead or of the limit.
+import math { tau }
+import ./clip { Birth, Frame }
+import ./dice { Dice }
+import ./effect { Burst, Effect, Emitter, family_size }
+import ./flight { Flight, Point, seconds_in }
+import ./spray { Spray }
+import ./swarm { Look, Particle, Swarm }
+
+// Emitters are baked from back to front, which is the order that their particles are drawn in.
+pub fn bake(effect: Effect) -> Swarm {
+  var swarm = Swarm()
+  for emitter in reverse effect.emitters {
+    if emitter.is_muted { continue }
+    for birth in emitter.clip.births() {
+      if birth.frame >= effect.length() { break }
+      dice = Dice(emitter.seed).branch(birth.number)
+      add_family(edit swarm, emitted(emitter, birth, dice), emitter.bursts, dice, effect.length())
+    }
+  }
+
+  swarm
+}
+
+fn add_family(edit swarm: Swarm, particle: Particle, bursts: [Burst], dice: Dice, length: Frame) {
+  id = swarm.add(particle)
+  if bursts.is_empty() or particle.dies >= length { return }
+  for number in 0..bursts[0].count {
+    own_dice = dice.branch(number)
+    child = spawned(particle, id, bursts, number, own_dice)
+    add_family(edit swarm, child, bursts[1..], own_dice, length)
+  }
+}
+
+fn emitted(emitter: Emitter, birth: Birth, take dice: Dice) -> Particle {
+  (source, spray) = (emitter.source, emitter.spray)
+  x = F64(source.x) + dice.around(source.width)
+  y = F64(source.y) + dice.around(source.height)
+  angle = (F64(source.direction) + dice.around(source.spread)).to_radians()
+  Particle {
+    emitter: emitter.id,
+    importance: emitter.importance,
+    rank: rank_of(birth.number + emitter.seed, emitter.bursts),
+    parent: none,
+    born: birth.frame,
+    dies: birth.frame + dice.between(spray.life.low, spray.life.high),
+    flight: launch(spray, Point { x, y }, angle, edit dice),
+    look: pick_look(spray, edit dice),
+  }
+}
+
+// A burst's particles leave from where their parent died, spread around a circle.
+fn spawned(
+  parent: Particle,
+  parent_id: Size,
+  bursts: [Burst],
+  number: Int,
+  take dice: Dice,
+) -> Particle {
+  burst = bursts[0]
+  start = parent.flight.position(seconds_in(parent.dies - parent.born))
+  angle = parent.flight.phase + tau * (F64(number) + 0.6 * dice.roll()) / F64(burst.count)
+  var look = pick_look(burst.spray, edit dice)
+  if burst.keeps_color { look.color = parent.look.color }
+  Particle {
+    emitter: parent.emitter,
+    importance: parent.importance,
+    rank: max(parent.rank, rank_of(number + parent.rank, bursts[1..])),
+    parent: parent_id,
+    born: parent.dies,
+    dies: parent.dies + dice.between(burst.spray.life.low, burst.spray.life.high),
+    flight: launch(burst.spray, start, angle, edit dice),
+    look,
+  }
+}
+
+// Stepping by the golden ratio spreads the low ranks evenly, so a thinned stream or ring has no
+// clumps or holes. A particle that leads to many others ranks lower, since they all depend on it.
+fn rank_of(number: Int, bursts: [Burst]) -> u16 {
+  u16((u16.wrap(number) *% 40_503) / family_size(bursts))
+}
+
+fn launch(spray: Spray, start: Point, angle: F64, edit dice: Dice) -> Flight {
+  speed = F64(dice.between(spray.speed.low, spray.speed.high))
+  Flight {
+    start,
+    velocity: Point { x: speed * angle.sin(), y: -speed * angle.cos() },
+    gravity: F64(spray.gravity),
+    drag: F64(spray.drag) / 10.0,
+    sway: F64(spray.sway),
+    phase: tau * dice.roll(),
+  }
+}
+
+fn pick_look(spray: Spray, edit dice: Dice) -> Look {
+  color = spray.palette.colors()[dice.between(0, 3)]
+  Look { shape: spray.shape, color, size: F64(spray.size) * (0.75 + 0.5 * dice.roll()) }
+}
