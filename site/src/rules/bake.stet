@@ -32,7 +32,8 @@ fn add_family(edit swarm: Swarm, particle: Particle, bursts: [Burst], dice: Dice
   }
 }
 
-fn emitted(emitter: Emitter, birth: Birth, take dice: Dice) -> Particle {
+fn emitted(emitter: Emitter, birth: Birth, own_dice: Dice) -> Particle {
+  var dice = own_dice
   (source, spray) = (emitter.source, emitter.spray)
   x = F64(source.x) + dice.around(source.width)
   y = F64(source.y) + dice.around(source.height)
@@ -55,8 +56,9 @@ fn spawned(
   parent_id: Size,
   bursts: [Burst],
   number: Int,
-  take dice: Dice,
+  own_dice: Dice,
 ) -> Particle {
+  var dice = own_dice
   burst = bursts[0]
   start = parent.flight.position(seconds_in(parent.dies - parent.born))
   angle = parent.flight.phase + tau * (F64(number) + 0.6 * dice.roll()) / F64(burst.count)

@@ -95,6 +95,8 @@ pub fn Clip.move_by(edit self, distance: Int, length: Frame) {
   most_right = min(max(length - @end, 0), latest_key - @keys[@keys.size - 1].frame)
   step = distance.clamp(-most_left, most_right)
   keys = @keys.map(key => Key { ..key, frame: key.frame + step })
+
+  // allow(slow-guard): A clip has only a few keyframes to check.
   self = Clip { start: @start + step, end: @end + step, keys }
 }
 

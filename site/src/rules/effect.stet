@@ -8,13 +8,14 @@ pub const screen_height = 360
 pub const max_emitters = 8
 pub const max_bursts = 2
 pub const max_limit = 5000
+pub const least_importance = 1
 
 // Every particle is worked out again at each edit, and more than this would make editing sluggish.
 pub const max_particles = 30_000
 
 pub type Seconds = Int where 1 <= it <= 10
 pub type Limit = Int where 0 <= it <= max_limit
-pub type Importance = Int where 1 <= it <= 5
+pub type Importance = Int where least_importance <= it <= 5
 pub type BurstSize = Int where 1 <= it <= 60
 pub type Seed = Int where 0 <= it <= 999_999
 pub type EmitterId = Int where 0 <= it < max_emitters
@@ -108,7 +109,10 @@ fn Effect.unused_name(self, wanted: Name) -> Name {
   name
 }
 
-pub fn Effect.remove(edit self, id: EmitterId) { @emitters.retain(emitter => emitter.id != id) }
+pub fn Effect.remove(edit self, id: EmitterId) {
+  // allow(slow-guard): An effect has only a few ids to check.
+  @emitters.retain(emitter => emitter.id != id)
+}
 
 // Clips are trimmed to the new length. One that would be lost altogether is moved in first.
 pub fn Effect.set_seconds(edit self, seconds: Seconds) {

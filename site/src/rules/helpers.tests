@@ -41,3 +41,41 @@ pub fn plain_emitter(
 pub fn effect_of(emitters: List<Emitter>) -> Effect {
   Effect { name: "Test", seconds: 3, limit: 100, emitters }
 }
+
+// Generated effects are built from these, which keeps them small and crowded.
+pub type Few = Int where 1 <= it <= 6
+
+pub data Stroke {
+  start: Few,
+  frames: Few,
+  rate: Few,
+  life: Few,
+  importance: Importance,
+  burst: Few?,
+}
+
+pub data Sketch { strokes: List<Stroke>, limit: Few }
+
+pub fn sketched(sketch: Sketch) -> Effect {
+  var emitters = List<Emitter>()
+  for id, stroke in sketch.strokes {
+    if id == 4 { break }
+    var bursts = List<Burst>()
+    if stroke.burst is some(count) { bursts = [plain_burst(count, 4), plain_burst(2, count)] }
+    (start, end) = (3 * stroke.start, 3 * stroke.start + stroke.frames)
+    life = 2 * stroke.life
+    emitters.push(
+      plain_emitter(
+        id,
+        start: start,
+        end: end,
+        rate: 30 * stroke.rate,
+        life: life,
+        importance: stroke.importance,
+        bursts: bursts,
+      )
+    )
+  }
+
+  Effect { ..effect_of(emitters), limit: sketch.limit * sketch.limit }
+}

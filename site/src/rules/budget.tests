@@ -1,0 +1,58 @@
+import ./bake { bake }
+import ./effect { Emitter }
+import ./helpers { Sketch, effect_of, plain_burst, plain_emitter, sketched }
+
+// The frames on which an emitter's surviving particles are born.
+fn survivors(emitters: List<Emitter>, limit: Limit, id: Int) -> List<Int> {
+  swarm = bake(effect_of(emitters))
+  is_kept = thin(swarm, limit)
+  var frames = List<Int>()
+  for at, particle in swarm.particles {
+    if is_kept[at] and particle.emitter == id { frames.push(particle.born) }
+  }
+
+  frames
+}
+
+test "the less important emitter gives way, and only around the crowded moment" {
+  drizzle = plain_emitter(0, end: 100, life: 5, importance: 1)
+  blast = plain_emitter(1, start: 50, end: 51, rate: 600, life: 10, importance: 2)
+  emitters = if each(true, false) { [drizzle, blast] } else { [blast, drizzle] }
+  expect survivors(emitters, 10, 1).size == 10
+  expect survivors(emitters, 10, 0) == List.filled_by(100, n => n).filter(n => n < 46 or n >= 60)
+}
+
+test "equally important emitters share the room" {
+  emitters = [0, 1].map(id => plain_emitter(id, end: 10, rate: 600, life: 100))
+  expect 48 <= survivors(emitters, 100, 0).size <= 52
+}
+
+test "a stream is thinned evenly, and isn't just cut short" {
+  frames = survivors([plain_emitter(0, life: 100)], 20, 0)
+  expect frames.size == 20
+  expect frames[0] < 5 and frames[19] >= 55
+  for later in 1..20 { expect frames[later] - frames[later - 1] <= 5 }
+}
+
+test "a rocket that's removed never bursts, though there'd be room for its sparks" {
+  rocket = plain_emitter(0, end: 1, life: 20, importance: 1, bursts: [plain_burst(3, 5)])
+  blast = plain_emitter(1, end: 1, rate: 300, life: 2)
+  expect survivors([rocket, blast], 5, 0).is_empty()
+  expect survivors([rocket, blast], 6, 0) == [0, 20, 20, 20]
+}
+
+test "a limit of zero leaves nothing" { expect survivors([plain_emitter(0)], 0, 0).is_empty() }
+
+test "no frame is over the limit, and nothing outlives a removed parent" (sketch: Sketch) {
+  effect = sketched(sketch)
+  swarm = bake(effect)
+  is_kept = thin(swarm, effect.limit)
+  var alive = List.filled(horizon, 0)
+  for id, particle in swarm.particles {
+    if not is_kept[id] { continue }
+    for frame in particle.born..particle.dies { alive[frame] += 1 }
+    if particle.parent is some(parent) { expect is_kept[parent] }
+  }
+
+  expect alive.all(count => count <= effect.limit)
+}
