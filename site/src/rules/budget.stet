@@ -26,7 +26,8 @@ pub spec fn is_crowded_out(id: Int, particles: [Particle], is_kept: [Bool], limi
   }
 }
 
-spec fn is_settled(id: Int, particles: [Particle], is_kept: [Bool], limit: Int) -> Bool {
+// The particle is kept, or there's a good reason why not.
+pub spec fn is_settled(id: Int, particles: [Particle], is_kept: [Bool], limit: Int) -> Bool {
   require is_kept.size == particles.size, 0 <= id < particles.size
 
   is_kept[id]

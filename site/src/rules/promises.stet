@@ -1,0 +1,60 @@
+// These are the brief's rules, stated about the two versions that the page shows. Each is proved
+// for every swarm, limit and frame.
+import ./budget { crowd }
+import ./effect { Limit, least_importance }
+import ./swarm { Particle, Swarm }
+import ./version { Version }
+
+pub proof fn never_exceeds_the_limit(original: Version, limit: Limit, frame: Int) {
+  claim original.thinned(limit).sprites(frame).size <= limit
+}
+
+// Whatever the lighter version draws, the original draws on the same frame, in the same place.
+pub proof fn survivors_follow_their_paths(swarm: Swarm, limit: Limit, frame: Int) {
+  spec original = Version.whole(swarm)
+  claim every survivor in original.thinned(limit).sprites(frame) {
+    any sprite in original.sprites(frame) { identical(sprite, survivor) }
+  }
+}
+
+spec fn descends_from(ancestor: Int, id: Int, particles: [Particle]) -> Bool {
+  decreases max(id, 0)
+
+  if not 0 <= id < particles.size { return false }
+  parent = particles[id].parent else return false
+  parent < id and (parent == ancestor or descends_from(ancestor, parent, particles))
+}
+
+pub proof fn removal_takes_every_descendant(version: Version, removed: Int, id: Int) {
+  require 0 <= removed < version.is_kept.size and not version.is_kept[removed]
+  require descends_from(removed, id, version.swarm.particles)
+  claim not version.is_kept[id]
+}
+
+// Removing everything would keep the three rules above, so this says that thinning does no needless
+// harm. A particle is kept if its parent is, and the original is within the limit all its life.
+pub proof fn quiet_moments_are_left_alone(swarm: Swarm, limit: Limit, id: Int) {
+  spec original = Version.whole(swarm)
+  spec lighter = original.thinned(limit)
+
+  require 0 <= id < swarm.particles.size
+  require if swarm.particles[id].parent is some(parent) { lighter.is_kept[parent] }
+  require every frame in swarm.particles[id].born..swarm.particles[id].dies {
+    crowd(swarm.particles, original.is_kept, frame, least_importance) <= limit
+  }
+
+  claim lighter.is_kept[id]
+
+  if not lighter.is_kept[id] {
+    removal_leaves_room(swarm.particles, lighter.is_kept, original.is_kept, id)
+  }
+}
+
+proof fn removal_leaves_room(particles: [Particle], some_kept: [Bool], all_kept: [Bool], id: Int) {
+  require some_kept.size == all_kept.size == particles.size, all_kept.all(is_kept => is_kept)
+  require 0 <= id < particles.size, not some_kept[id]
+  claim every frame in particles[id].born..particles[id].dies {
+    crowd(particles, some_kept, frame, particles[id].importance)
+      < crowd(particles, all_kept, frame, least_importance)
+  }
+}

@@ -1,0 +1,60 @@
+// A version is a swarm, and a choice of which of its particles to show. The original and the
+// lighter version share one swarm, which can't be changed, so thinning has no way to alter a path.
+import ./budget { crowd, is_settled, lost_its_parent }
+import ./effect { Limit, least_importance }
+import ./sprite { Sprite, pose }
+import ./swarm { Swarm }
+
+pub type Version { pub readonly swarm: Frozen<Swarm>, pub readonly is_kept: List<Bool> }
+  claim @is_kept.size == @swarm.particles.size
+  claim every id, particle in @swarm.particles {
+    if lost_its_parent(particle, @is_kept) { not @is_kept[id] }
+  }
+
+pub fn Version.whole(swarm: Swarm) -> Version {
+  claim identical(result.swarm.particles, swarm.particles)
+  claim every is_kept in result.is_kept { is_kept }
+
+  Version { swarm: Frozen.of(swarm), is_kept: List.filled(swarm.particles.size, true) }
+}
+
+pub fn Version.thinned(self, limit: Limit) -> Version {
+  claim identical(result.swarm, @swarm)
+  claim every frame: Int {
+    crowd(@swarm.particles, result.is_kept, frame, least_importance) <= limit
+  }
+
+  claim every id in 0..@is_kept.size { is_settled(id, @swarm.particles, result.is_kept, limit) }
+
+  Version { swarm: @swarm, is_kept: budget.thin(@swarm, limit) }
+}
+
+pub fn Version.shows(self, id: Int, frame: Int) -> Bool {
+  require 0 <= id < @is_kept.size
+
+  @is_kept[id] and @swarm.particles[id].is_alive_at(frame)
+}
+
+// What's drawn on this frame, from back to front.
+pub fn Version.sprites(self, frame: Int) -> List<Sprite> {
+  spec shown = range_list(0, @is_kept.size).filter(id => @shows(id, frame))
+  claim identical(result, shown.map(id => pose(@swarm.particles[id], frame)))
+  claim result.size == crowd(@swarm.particles, @is_kept, frame, least_importance)
+
+  var sprites = List<Sprite>()
+  for id in 0..@is_kept.size {
+    if @shows(id, frame) { sprites.push(pose(@swarm.particles[id], frame)) }
+  }
+
+  sprites
+}
+
+// What would have been drawn on this frame, if it hadn't been removed.
+pub fn Version.ghosts(self, frame: Int) -> List<Sprite> {
+  var ghosts = List<Sprite>()
+  for id, particle in @swarm.particles {
+    if not @is_kept[id] and particle.is_alive_at(frame) { ghosts.push(pose(particle, frame)) }
+  }
+
+  ghosts
+}
