@@ -1,0 +1,77 @@
+// The figures that the page shows about a version.
+import ./clip { Frame }
+import ./effect { EmitterId, max_emitters }
+import ./version { Version }
+
+// How many particles are alive on each frame, in all and for each emitter's id.
+pub data Census { alive: List<Int>, by_emitter: List<List<Int>> }
+
+pub fn Census.of(version: Version, length: Frame) -> Census {
+  var by_emitter = List.filled(max_emitters, List.filled(length, 0))
+  for id, particle in version.swarm.particles {
+    if not version.is_kept[id] { continue }
+    edit counts = by_emitter[particle.emitter]
+    for frame in particle.born..min(particle.dies, length) { counts[frame] += 1 }
+  }
+
+  alive = List.filled_by(length, frame => by_emitter.sum(counts => counts[frame]))
+  Census { alive, by_emitter }
+}
+
+pub fn Census.peak(self) -> Int { @alive.max() else 0 }
+
+// If several frames tie, this is the first of them.
+pub fn Census.busiest_frame(self) -> Int { @alive.find(@peak()) else 0 }
+
+pub fn Census.frames_over(self, limit: Int) -> Int { @alive.count(count => count > limit) }
+
+// A run of frames, which doesn't include `end`.
+pub data Span { start: Int, end: Int }
+
+pub fn Census.spans_over(self, limit: Int) -> List<Span> {
+  spans_where(@alive.map(count => count > limit))
+}
+
+// When this emitter has fewer particles alive than it has in the original.
+pub fn Census.thinned_spans(self, original: Census, emitter: EmitterId) -> List<Span> {
+  (kept, all) = (@by_emitter[emitter], original.by_emitter[emitter])
+  spans_where(List.filled_by(kept.size, frame => kept[frame] < all[frame]))
+}
+
+fn spans_where(is_marked: [Bool]) -> List<Span> {
+  var spans = List<Span>()
+  for frame in 0..is_marked.size {
+    if not is_marked[frame] { continue }
+    if frame == 0 or not is_marked[frame - 1] { spans.push(Span { start: frame, end: frame }) }
+    spans[spans.size - 1].end = frame + 1
+  }
+
+  spans
+}
+
+// What became of some particles. An orphan is one that went because its parent did.
+pub data Tally { kept: Int = 0, crowded_out: Int = 0, orphaned: Int = 0 }
+
+// Counts one emitter's particles, or everyone's.
+pub fn Tally.of(version: Version, emitter: EmitterId? = none) -> Tally {
+  var tally = Tally {}
+  for id, particle in version.swarm.particles {
+    if emitter is some(wanted) and particle.emitter != wanted { continue }
+    if version.is_kept[id] {
+      tally.kept += 1
+    } else if particle.parent is some(parent) and not version.is_kept[parent] {
+      tally.orphaned += 1
+    } else {
+      tally.crowded_out += 1
+    }
+  }
+
+  tally
+}
+
+pub fn Tally.total(self) -> Int { @kept + @crowded_out + @orphaned }
+
+// This rounds down, so that it's only 100 if nothing was removed.
+pub fn Tally.percent_kept(self) -> Int {
+  if @total() == 0 { 100 } else { 100 * @kept / @total() }
+}
