@@ -1,0 +1,67 @@
+// Whole effects to open. The first is the one that a new visitor sees.
+import ./clip { Clip }
+import ./effect { Effect, Emitter, Importance, Limit, Source }
+import ./presets { Preset, ramps }
+import ./spray { Palette, Speeds }
+
+pub table Sample | label: Str {
+  victory        | "Level cleared"
+  finale         | "Fireworks finale"
+  sweetheart     | "Sweetheart bonus"
+  blank          | "Blank effect"
+}
+
+pub fn Sample.effect(self) -> Effect {
+  emitters = match self {
+    :victory => [
+      placed(:stars, 6),
+      placed(:coins, 22),
+      placed(:fireworks, 70),
+      placed(:confetti, 30),
+      Emitter { ..placed(:twinkles, 0), clip: Clip.steady(0, 260, 70) },
+    ]
+    :finale => [
+      rockets("Big finish", :gold, 5, ramps([(150, 20), (180, 6)])),
+      rockets("Blue volley", :ice, 3, ramps([(60, 3), (130, 6), (170, 3)])),
+      rockets("Opening shots", :rose, 2, ramps([(0, 3), (160, 4)])),
+      Emitter { ..placed(:twinkles, 0), clip: Clip.steady(0, 260, 40) },
+    ]
+    :sweetheart => [
+      placed(:hearts, 10),
+      cannon("Left cannon", 0, 50),
+      cannon("Right cannon", 640, -50),
+      Emitter { ..placed(:bubbles, 0), importance: 1, clip: Clip.steady(0, 190, 30) },
+    ]
+    :blank => List<Emitter>()
+  }
+
+  numbered = List.filled_by(emitters.size, id => Emitter { ..emitters[id], id })
+
+  // allow(slow-guard): An effect has only a few ids to check.
+  Effect { name: @label, seconds: 5, limit: @limit(), emitters: numbered }
+}
+
+fn Sample.limit(self) -> Limit {
+  if self == :sweetheart { 200 } else { 300 }
+}
+
+fn placed(preset: Preset, start: Int) -> Emitter {
+  var emitter = preset.emitter()
+  emitter.clip.move_by(start, clip.max_frames)
+  emitter
+}
+
+fn rockets(name: Str, palette: Palette, importance: Importance, timing: Clip) -> Emitter {
+  var emitter = Emitter { ..Preset.fireworks.emitter(), name, importance, clip: timing }
+  emitter.seed += importance
+  emitter.spray.palette = palette
+  emitter
+}
+
+fn cannon(name: Str, x: Int, direction: Int) -> Emitter {
+  var emitter = Emitter { ..Preset.confetti.emitter(), name, seed: x }
+  emitter.clip = ramps([(50, 320), (70, 60), (130, 0)])
+  emitter.source = Source { x, y: 330, direction, spread: 50 }
+  emitter.spray.speed = Speeds { low: 350, high: 900 }
+  emitter
+}

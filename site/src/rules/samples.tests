@@ -1,0 +1,18 @@
+import ./bake { bake }
+import ./census { Census }
+import ./effect { Workable }
+import ./version { Version }
+
+test "every sample can be edited, and all but the blank one have something to thin" {
+  sample = each(Sample.all)
+  effect = sample.effect()
+  peak = Census.of(Version.whole(bake(effect)), effect.length()).peak()
+  expect Workable.of(effect) is not none
+  expect (peak > effect.limit) == (sample != :blank)
+}
+
+test "every preset makes some particles" {
+  var effect = Sample.blank.effect()
+  _ = effect.add(each(Preset.all).emitter())
+  expect bake(effect).particles.size >= 50
+}
