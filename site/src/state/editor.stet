@@ -1,0 +1,4 @@
+// The effect that's being edited.
+import ../rules/samples { Sample }
+
+pub var effect = Sample.victory.effect()

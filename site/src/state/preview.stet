@@ -1,0 +1,14 @@
+// Both versions of the effect, and their figures. These follow the effect, and never the playhead.
+import ../rules/bake { bake }
+import ../rules/census { Census }
+import ../rules/version { Version }
+import ./editor
+
+pub live length = editor.effect.length()
+pub live limit = editor.effect.limit
+
+pub live original = Version.whole(bake(editor.effect))
+pub live lighter = @original.thinned(@limit)
+
+pub live original_census = Census.of(@original, @length)
+pub live lighter_census = Census.of(@lighter, @length)

@@ -1,0 +1,49 @@
+.stage {
+  container-type: size;
+  display: flex;
+  gap: 20px;
+  align-items: center;
+  justify-content: center;
+  height: 100%;
+  background: radial-gradient(ellipse at 50% 60%, #1d1838, var(--well) 75%);
+}
+
+/* A phone is as large as fits both beside the other and under its caption. */
+figure { width: min(50cqw - 28px, (100cqh - 78px) * 16 / 9 + 32px); margin: 0; }
+
+figcaption {
+  display: flex;
+  gap: 10px;
+  align-items: center;
+  height: 32px;
+  padding: 0 12px;
+  white-space: nowrap;
+}
+
+h2 { margin: 0; font-size: 1.05rem; }
+.alive { margin-right: auto; font-size: 1rem; font-variant-numeric: tabular-nums; }
+.alive strong { color: var(--foreground); }
+
+.phone {
+  position: relative;
+  padding: 7px 12px 7px 20px;
+  border-radius: 22px;
+  background: #05040a;
+  box-shadow: 0 0 0 1.5px #443e63, 0 10px 24px rgb(0 0 0 / 0.5);
+}
+
+.over .phone { box-shadow: 0 0 0 1.5px var(--over), 0 0 26px rgb(255 92 112 / 0.3); }
+
+/* This is the phone's camera. */
+.phone::before {
+  content: "";
+  position: absolute;
+  inset: calc(50% - 3px) auto auto 7px;
+  width: 6px;
+  height: 6px;
+  border-radius: 50%;
+  background: #2c2848;
+}
+
+.screen { position: relative; aspect-ratio: 16 / 9; overflow: hidden; border-radius: 13px; }
+.screen > canvas, .screen > :global(svg) { position: absolute; inset: 0; width: 100%; height: 100%; }
