@@ -15,4 +15,19 @@
 
 body { background: var(--well); }
 
-.app { height: 100dvh; }
+.app { display: grid; grid-template-rows: 1fr auto; height: 100dvh; outline: none; }
+
+.bar {
+  display: flex;
+  flex-wrap: wrap;
+  gap: 6px 20px;
+  align-items: center;
+  justify-content: space-between;
+  padding: 6px 12px;
+  border-bottom: 1px solid var(--rule);
+  background: var(--panel);
+}
+
+/* The arrows of a number field would take up most of its room. */
+input[type=number] { appearance: textfield; font-variant-numeric: tabular-nums; }
+input::-webkit-inner-spin-button { display: none; }

@@ -1,0 +1,35 @@
+// What the keyboard can do. One list feeds both the keys and the help.
+import widgets/shortcuts { Command }
+import ./playhead
+import ./preview
+
+pub type Order =
+  | play_or_pause
+  | play_backward
+  | step(Int)
+  | first_frame
+  | last_frame
+  | busiest_frame
+
+pub live all: List<Command<Order>> = [
+  Command { id: Order.play_or_pause, label: "Play or pause", keys: "space" },
+  Command { id: Order.play_backward, label: "Play backward", keys: "j" },
+  Command { id: Order.step(-1), label: "Previous frame", keys: "left" },
+  Command { id: Order.step(1), label: "Next frame", keys: "right" },
+  Command { id: Order.step(-10), label: "Ten frames back", keys: "shift+left" },
+  Command { id: Order.step(10), label: "Ten frames on", keys: "shift+right" },
+  Command { id: Order.first_frame, label: "First frame", keys: "home" },
+  Command { id: Order.last_frame, label: "Last frame", keys: "end" },
+  Command { id: Order.busiest_frame, label: "Busiest frame", keys: "b" },
+]
+
+pub fn run(order: Order) {
+  match order {
+    :play_or_pause => playhead.play_or_pause()
+    :play_backward => playhead.toggle(:backward)
+    :step(frames) => playhead.step(frames)
+    :first_frame => playhead.seek(0)
+    :last_frame => playhead.seek(preview.length - 1)
+    :busiest_frame => playhead.seek(preview.original_census.busiest_frame())
+  }
+}

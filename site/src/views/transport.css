@@ -1,0 +1,8 @@
+.transport { display: flex; gap: 2px; align-items: center; }
+.play { border-radius: 50%; margin: 0 2px; }
+.play :global(svg) { fill: currentColor; }
+
+label { display: flex; gap: 6px; align-items: center; margin-left: 10px; font-weight: normal; }
+input { width: 3.6rem; text-align: right; }
+select { width: auto; }
+#time { width: 3.8rem; text-align: center; font-variant-numeric: tabular-nums; white-space: nowrap; }
