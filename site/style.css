@@ -15,7 +15,7 @@
 
 body { background: var(--well); }
 
-.app { display: grid; grid-template-rows: 1fr auto; height: 100dvh; outline: none; }
+.app { display: grid; grid-template-rows: auto 1fr auto; height: 100dvh; outline: none; }
 
 .bar {
   display: flex;

@@ -1,10 +1,37 @@
 // Helpers for the page tests.
-import test_tabs { BrowserTab, css, open_tab }
+import json
+import test_tabs { BrowserTab, css, open_blank_tab, open_tab }
+import ./rules/effect { Effect }
+import ./rules/helpers { effect_of, plain_emitter }
 
 pub fn open_paused() -> BrowserTab {
   tab = open_tab("/")
   tab.click("Busiest frame")
   tab
+}
+
+// This lasts 180 frames, and its limit is 100. The drizzle has 20 alive from frame 19 to frame 119,
+// and the blast has 100 alive from frame 64 to frame 89, so the peak is 120.
+pub fn drizzle_and_blast() -> Effect {
+  var drizzle = plain_emitter(0, end: 120, life: 20, importance: 1)
+  var blast = plain_emitter(1, start: 60, end: 65, rate: 1200, life: 30, importance: 4)
+  drizzle.name = "Drizzle"
+  blast.name = "Blast"
+  blast.spray.palette = :ice
+  effect_of([drizzle, blast])
+}
+
+// Opens the page with this effect saved, and pauses on its busiest frame.
+pub fn open_effect(effect: Effect) -> BrowserTab {
+  tab = open_blank_tab()
+  tab.store(:local, "effect", json.encode(effect))
+  tab.visit("/")
+  tab.click("Busiest frame")
+  tab
+}
+
+pub fn saved_effect(tab: BrowserTab) -> Effect {
+  json.try_decode<Effect>(tab.stored(:local, "effect") else "") else panic("nothing is saved")
 }
 
 pub fn enter(tab: BrowserTab, field: Str, text: Str) {

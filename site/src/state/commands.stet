@@ -1,5 +1,6 @@
 // What the keyboard can do. One list feeds both the keys and the help.
 import widgets/shortcuts { Command }
+import ./editor
 import ./playhead
 import ./preview
 
@@ -10,6 +11,8 @@ pub type Order =
   | first_frame
   | last_frame
   | busiest_frame
+  | undo
+  | redo
 
 pub live all: List<Command<Order>> = [
   Command { id: Order.play_or_pause, label: "Play or pause", keys: "space" },
@@ -21,6 +24,8 @@ pub live all: List<Command<Order>> = [
   Command { id: Order.first_frame, label: "First frame", keys: "home" },
   Command { id: Order.last_frame, label: "Last frame", keys: "end" },
   Command { id: Order.busiest_frame, label: "Busiest frame", keys: "b" },
+  Command { id: Order.undo, label: "Undo", keys: "mod+z" },
+  Command { id: Order.redo, label: "Redo", keys: "mod+shift+z" },
 ]
 
 pub fn run(order: Order) {
@@ -31,5 +36,7 @@ pub fn run(order: Order) {
     :first_frame => playhead.seek(0)
     :last_frame => playhead.seek(preview.length - 1)
     :busiest_frame => playhead.seek(preview.original_census.busiest_frame())
+    :undo => editor.undo()
+    :redo => editor.redo()
   }
 }

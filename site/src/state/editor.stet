@@ -1,4 +1,80 @@
-// The effect that's being edited.
+// The effect that's being edited, with its history and its saved copy.
+//
+// While a slider or a clip is held, its changes go into a draft, which the page shows at once.
+// Letting go commits the draft as one step to undo, and saves it.
+import storage
+import extra/undo { History }
+import widgets/toasts
+import ../rules/effect { Effect, Workable, max_particles }
 import ../rules/samples { Sample }
 
-pub var effect = Sample.victory.effect()
+live saved =
+  storage.slot<Workable>("effect", Sample.victory.effect(), on.outside_change: follow_another_tab())
+
+var committed: Effect = @saved.value
+var draft: Effect? = none
+var history = History<Effect>.new(max_steps: 200)
+
+pub live current: Effect = @draft else @committed
+pub live can_undo = @history.can_undo() or @current != @committed
+pub live can_redo = @history.can_redo()
+
+// Changes the draft, unless that would make too many particles.
+pub fn adjust(make_change: fn(edit Effect)) {
+  var changed = copy @current
+  make_change(edit changed)
+  if Workable.of(changed) is none { return say_too_many() }
+  @draft = changed
+}
+
+pub fn commit() {
+  finished = @draft.take() else return
+  if finished == @committed { return }
+  @history.record(replace(edit @committed, finished))
+  @saved.set(@committed)
+}
+
+// Makes a change as a step of its own.
+pub fn change(make_change: fn(edit Effect)) {
+  commit()
+  adjust(make_change)
+  commit()
+}
+
+pub fn undo() {
+  commit()
+  if @history.undo(edit @committed) { @saved.set(@committed) }
+}
+
+pub fn redo() {
+  commit()
+  if @history.redo(edit @committed) { @saved.set(@committed) }
+}
+
+// The history is cleared, or Undo here would erase the other tab's work.
+fn follow_another_tab() {
+  @draft = none
+  @committed = @saved.value
+  @history.clear()
+}
+
+// A slider that's held past what fits is refused many times, and one notice is enough.
+action say_too_many() {
+  skip if running
+
+  toasts.show(
+    "That would make over {max_particles.with_commas()} particles in all, which is more than the editor can take.",
+    kind: :warning,
+  )
+  await sleep(5s)
+}
+
+task report_unreadable_save {
+  if @saved.is_unreadable {
+    toasts.show(
+      "Your saved effect couldn't be read, so this is a sample.",
+      kind: :error,
+      duration: 0s,
+    )
+  }
+}

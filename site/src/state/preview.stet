@@ -4,10 +4,10 @@ import ../rules/census { Census }
 import ../rules/version { Version }
 import ./editor
 
-pub live length = editor.effect.length()
-pub live limit = editor.effect.limit
+pub live length = editor.current.length()
+pub live limit = editor.current.limit
 
-pub live original = Version.whole(bake(editor.effect))
+pub live original = Version.whole(bake(editor.current))
 pub live lighter = @original.thinned(@limit)
 
 pub live original_census = Census.of(@original, @length)

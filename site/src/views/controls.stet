@@ -1,5 +1,6 @@
 // Small controls that several parts of the page use.
 import icons { Icon }
+import ../state/editor
 
 pub view IconButton(label: Str, icon: icons.Drawing, keys: Str? = none, ...button) {
   <button
@@ -12,4 +13,32 @@ pub view IconButton(label: Str, icon: icons.Drawing, keys: Str? = none, ...butto
   >
     <Icon name={icon}/>
   </button>
+}
+
+// Typing a number makes one change to the effect, and one that's out of range stops at the end.
+pub view NumberField(label: Str, amount: Int, least: Int, most: Int, on.adjust: Int) {
+  <input
+    type="number"
+    aria-label={label}
+    min={least}
+    max={most}
+    value={amount}
+    on.change={
+      on.adjust(value.clamp(least, most))
+      editor.commit()
+    }
+  />
+}
+
+// A whole drag of the thumb makes one change to the effect.
+pub view Slider(label: Str, amount: Int, least: Int, most: Int, on.adjust: Int) {
+  <input
+    type="range"
+    aria-label="{label} slider"
+    min={least}
+    max={most}
+    value={amount}
+    on.input={on.adjust(value)}
+    on.change={editor.commit()}
+  />
 }

@@ -1,0 +1,11 @@
+.toolbar {
+  display: flex;
+  gap: 4px;
+  align-items: center;
+  padding: 6px 12px;
+  border-bottom: 1px solid var(--rule);
+  background: var(--panel);
+}
+
+h1 { display: flex; gap: 8px; align-items: center; margin: 0 12px 0 0; font-size: 1.1rem; white-space: nowrap; }
+h1 :global(svg) { color: #ffc83d; }
