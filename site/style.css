@@ -11,11 +11,15 @@
   --rule: #2b2745;
   --over: #ff5c70;
   --limit: #ffffff;
+
+  --head-width: 232px;
+  --lane-margin: 14px;
+  --graph-height: 108px;
 }
 
 body { background: var(--well); }
 
-.app { display: grid; grid-template-rows: auto 1fr auto; height: 100dvh; outline: none; }
+.app { display: grid; grid-template-rows: auto 1fr auto auto; height: 100dvh; outline: none; }
 
 .bar {
   display: flex;
@@ -26,6 +30,12 @@ body { background: var(--well); }
   padding: 6px 12px;
   border-bottom: 1px solid var(--rule);
   background: var(--panel);
+}
+
+.timeline-row {
+  display: grid;
+  grid-template-columns: var(--head-width) minmax(0, 1fr);
+  padding-right: var(--lane-margin);
 }
 
 /* The arrows of a number field would take up most of its room. */

@@ -5,6 +5,7 @@ import widgets/tooltips
 import ./state/commands
 import ./views/limit { LimitControl }
 import ./views/stage { Stage }
+import ./views/timeline { Timeline }
 import ./views/toolbar { Toolbar }
 import ./views/transport { Transport }
 
@@ -26,6 +27,7 @@ view Page() {
     <Toolbar/>
     <Stage/>
     <div class="bar"><Transport/><LimitControl/></div>
+    <Timeline/>
     <toasts.ToastList/>
     <tooltips.Tooltips/>
   </main>

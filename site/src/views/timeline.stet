@@ -1,0 +1,50 @@
+// The timeline. Every row has a head on the left and a lane on the right, and the lanes line up.
+import ../rules/clip { frames_per_second }
+import ../state/playhead
+import ../state/preview
+import ./chart { percent }
+import ./graph { Figures, Graph }
+
+pub view Timeline() {
+  <section class="timeline" aria-label="Timeline">
+    <div class="sheet">
+      <div class="overview timeline-row">
+        <div class="summary"><h2>"Particles alive"</h2><Figures/></div>
+        <Scrubber><Ruler/><Graph/></Scrubber>
+      </div>
+      <div class="playhead-lane">
+        <div class="playhead" style.left="{percent(playhead.frame, preview.length)}%"></div>
+      </div>
+    </div>
+  </section>
+}
+
+// Pressing or dragging anywhere on its children moves the playhead there.
+view Scrubber(children: view()) {
+  var is_held = false
+
+  fn follow(event: PointerEvent) {
+    playhead.seek(
+      (event.x / event.width * F64(preview.length)).round().to_int_clamped(0, preview.length)
+    )
+  }
+
+  <div
+    id="scrubber"
+    on.pointerdown={
+      @is_held = event.button == 0
+      if @is_held { follow(event) }
+    }
+    on.pointermove={if @is_held { follow(event) }}
+    on.pointerup={@is_held = false}
+    on.pointercancel={@is_held = false}
+  >
+    children()
+  </div>
+}
+
+view Ruler() {
+  <div class="ruler" aria-hidden="true">
+    for second in 0..preview.length / frames_per_second { <span>"{second} s"</span> }
+  </div>
+}
