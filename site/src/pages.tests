@@ -41,3 +41,12 @@ pub fn enter(tab: BrowserTab, field: Str, text: Str) {
 
 // The numbers alive on the two phones.
 pub fn alive(tab: BrowserTab) -> List<Text> { tab.texts(css(".alive strong")) }
+
+// Presses on a handle and pulls it some frames to the right and some pixels up, without letting go.
+pub fn pull(tab: BrowserTab, handle: Str, frames: Int, pixels_up: F64 = 0.0) {
+  (graph, box) = (tab.bounding_box(css("#graph")), tab.bounding_box(handle))
+  (x, y) = (box.x + box.width / 2.0, box.y + box.height / 2.0)
+  tab.point_at(css("main"), x, y)
+  tab.pointer_down()
+  tab.point_at(css("main"), x + graph.width * F64(frames) / 180.0, y - pixels_up)
+}

@@ -13,6 +13,7 @@ pub type Order =
   | busiest_frame
   | undo
   | redo
+  | cancel_drag
 
 pub live all: List<Command<Order>> = [
   Command { id: Order.play_or_pause, label: "Play or pause", keys: "space" },
@@ -26,6 +27,7 @@ pub live all: List<Command<Order>> = [
   Command { id: Order.busiest_frame, label: "Busiest frame", keys: "b" },
   Command { id: Order.undo, label: "Undo", keys: "mod+z" },
   Command { id: Order.redo, label: "Redo", keys: "mod+shift+z" },
+  Command { id: Order.cancel_drag, label: "Cancel a drag", keys: "escape" },
 ]
 
 pub fn run(order: Order) {
@@ -38,5 +40,6 @@ pub fn run(order: Order) {
     :busiest_frame => playhead.seek(preview.original_census.busiest_frame())
     :undo => editor.undo()
     :redo => editor.redo()
+    :cancel_drag => editor.cancel_drag()
   }
 }

@@ -15,19 +15,43 @@ var committed: Effect = @saved.value
 var draft: Effect? = none
 var history = History<Effect>.new(max_steps: 200)
 
+// Anything else that touches the effect ends a drag, and the pointer's later moves are ignored.
+pub var is_dragging = false
+
 pub live current: Effect = @draft else @committed
 pub live can_undo = @history.can_undo() or @current != @committed
 pub live can_redo = @history.can_redo()
 
-// Changes the draft, unless that would make too many particles.
-pub fn adjust(make_change: fn(edit Effect)) {
-  var changed = copy @current
-  make_change(edit changed)
-  if Workable.of(changed) is none { return say_too_many() }
-  @draft = changed
+pub fn adjust(make_change: fn(edit Effect)) { propose(@current, make_change) }
+
+pub fn begin_drag() {
+  commit()
+  @is_dragging = true
+}
+
+// Each move starts again from before the drag, so going too far and coming back loses nothing.
+pub fn drag(make_change: fn(edit Effect)) {
+  if @is_dragging { propose(@committed, make_change) }
+}
+
+pub fn cancel_drag() {
+  if @is_dragging { drop_draft() }
+}
+
+fn drop_draft() {
+  @draft = none
+  @is_dragging = false
+}
+
+// The changed effect becomes the draft, unless it would have too many particles.
+fn propose(take effect: Effect, make_change: fn(edit Effect)) {
+  make_change(edit effect)
+  if Workable.of(effect) is none { return say_too_many() }
+  @draft = effect
 }
 
 pub fn commit() {
+  @is_dragging = false
   finished = @draft.take() else return
   if finished == @committed { return }
   @history.record(replace(edit @committed, finished))
@@ -53,7 +77,7 @@ pub fn redo() {
 
 // The history is cleared, or Undo here would erase the other tab's work.
 fn follow_another_tab() {
-  @draft = none
+  drop_draft()
   @committed = @saved.value
   @history.clear()
 }

@@ -1,5 +1,6 @@
 // Turns counts into SVG points, in a drawing whose x is the frame and whose y is the count.
 import ../rules/census { Census }
+import ../rules/clip { Clip }
 import ../rules/effect { Emitter, EmitterId }
 
 pub data Band { key emitter: EmitterId, color: Literal, points: Text }
@@ -27,5 +28,12 @@ pub fn bands(census: Census, emitters: [Emitter]) -> List<Band> {
 }
 
 fn backward(points: Str) -> Text { points.split(' ').list().reversed().join(" ") }
+
+// A clip's rate is a straight line between its ends and the keyframes that are inside it.
+pub fn rate_line(clip: Clip) -> Text {
+  inside = clip.keys.map(key => Int(key.frame)).filter(frame => clip.start < frame < clip.end)
+  frames = [Int(clip.start)] + inside + [Int(clip.end)]
+  frames.map(frame => "{frame},{clip.rate_at(frame)}").join(" ")
+}
 
 pub fn percent(part: Int, whole: Int) -> F64 { 100.0 * F64(part) / F64(whole) }

@@ -10,7 +10,7 @@ g.lighter polygon { stroke: var(--well); stroke-width: 0.5; }
 
 .limit-line { position: absolute; left: 0; right: 0; border-top: 1.5px dashed var(--limit); }
 
-.limit-line > :global(.limit-tag) {
+.limit-tag {
   position: absolute;
   top: -11px;
   right: 0;

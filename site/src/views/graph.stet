@@ -1,9 +1,11 @@
 // Graphs how many particles are alive on each frame of both versions.
 import ../rules/census { Tally }
+import ../rules/effect { max_limit }
 import ../state/editor
 import ../state/playhead
 import ../state/preview
 import ./chart { Band, percent }
+import ./handle { Area, Handle }
 
 pub view Figures() {
   live tally = Tally.of(preview.lighter)
@@ -47,7 +49,17 @@ pub view Graph() {
       <polyline points={chart.line(preview.original_census.alive)}/>
     </svg>
     <div class="limit-line" style.bottom="{percent(min(preview.limit, @top), @top)}%">
-      <span class="limit-tag">"Limit {preview.limit.with_commas()}"</span>
+      <Handle
+        class="limit-tag"
+        grip={:limit}
+        area={Area { selector: "#graph", up: @top }}
+        label="Limit line"
+        amount={preview.limit}
+        most={max_limit}
+        aria-orientation="vertical"
+      >
+        "Limit {preview.limit.with_commas()}"
+      </Handle>
     </div>
     <Dot counts={preview.original_census.alive} top={@top}/>
     <Dot counts={preview.lighter_census.alive} top={@top}/>

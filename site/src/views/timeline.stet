@@ -4,6 +4,7 @@ import ../state/playhead
 import ../state/preview
 import ./chart { percent }
 import ./graph { Figures, Graph }
+import ./tracks { Tracks }
 
 pub view Timeline() {
   <section class="timeline" aria-label="Timeline">
@@ -12,6 +13,7 @@ pub view Timeline() {
         <div class="summary"><h2>"Particles alive"</h2><Figures/></div>
         <Scrubber><Ruler/><Graph/></Scrubber>
       </div>
+      <Tracks/>
       <div class="playhead-lane">
         <div class="playhead" style.left="{percent(playhead.frame, preview.length)}%"></div>
       </div>

@@ -1,0 +1,103 @@
+// A handle edits the effect when it's dragged, or when the arrow keys are pressed on it.
+import page
+import ../rules/grips { Grip, pull }
+import ../state/editor
+import ../state/selection
+
+// A press that wanders fewer pixels than this is a click. Each direction is judged by itself, so
+// that sliding a keyframe along doesn't disturb its rate.
+const slack = 3.0
+
+// The element that a handle moves in, and how many of the grip's units fit across it and up it.
+pub data Area { selector: Text, across: Int = 0, up: Int = 0 }
+
+data Axis { origin: F64, units_a_pixel: F64, has_moved: Bool = false }
+data Hold { pointer: Int, x: Axis, y: Axis }
+
+// There's one hold for the whole page, so a second finger takes over from the first.
+var hold: Hold? = none
+
+fn Axis.follow(edit self, position: F64) -> Int {
+  if (position - @origin).abs() >= slack { @has_moved = true }
+  if not @has_moved { return 0 }
+  ((position - @origin) * @units_a_pixel).round().to_int_clamped(-100_000, 100_000)
+}
+
+fn select(grip: Grip) {
+  match grip {
+    :emitter(id, :key(position)) => selection.choose(id, key: position)
+    :emitter(id, _) => selection.choose(id)
+    :limit => {}
+  }
+}
+
+fn grab(grip: Grip, area: Area, event: PointerEvent) {
+  event.stop_propagation()
+  if event.button != 0 { return }
+  box = page.rect(area.selector) else return
+  select(grip)
+  editor.begin_drag()
+  @hold = Hold {
+    pointer: event.id,
+    x: Axis { origin: event.client_x, units_a_pixel: F64(area.across) / box.width },
+    y: Axis { origin: event.client_y, units_a_pixel: -F64(area.up) / box.height },
+  }
+}
+
+fn follow(grip: Grip, event: PointerEvent) {
+  edit held = @hold else return
+  if held.pointer != event.id { return }
+  (right, up) = (held.x.follow(event.client_x), held.y.follow(event.client_y))
+  editor.drag(effect => pull(edit effect, grip, right, up))
+}
+
+fn let_go(event: PointerEvent, is_canceled: Bool) {
+  if @hold?.pointer != event.id { return }
+  @hold = none
+  if is_canceled { editor.cancel_drag() } else { editor.commit() }
+}
+
+fn nudge(grip: Grip, event: KeyEvent) {
+  if event.ctrl or event.meta or event.alt { return }
+  step = if event.shift { 10 } else { 1 }
+  (right, up) = match event.key {
+    "ArrowLeft" => (-step, 0)
+    "ArrowRight" => (step, 0)
+    "ArrowUp" => (0, step)
+    "ArrowDown" => (0, -step)
+    else => return
+  }
+
+  event.prevent_default()
+  event.stop_propagation()
+  editor.change(effect => pull(edit effect, grip, right, up))
+}
+
+pub view Handle(
+  grip: Grip,
+  area: Area,
+  label: Str,
+  amount: Int,
+  most: Int,
+  children: view(),
+  ...div,
+) {
+  <div
+    role="slider"
+    tabindex="0"
+    aria-label={label}
+    aria-valuenow={amount}
+    aria-valuemin="0"
+    aria-valuemax={most}
+    style.touch-action="none"
+    on.focus={select(grip)}
+    on.pointerdown={grab(grip, area, event)}
+    on.pointermove={follow(grip, event)}
+    on.pointerup={let_go(event, false)}
+    on.pointercancel={let_go(event, true)}
+    on.keydown={nudge(grip, event)}
+    ...
+  >
+    children()
+  </div>
+}

@@ -1,0 +1,39 @@
+.lane { position: relative; background: var(--lane); }
+
+.clip {
+  position: absolute;
+  top: 3px;
+  bottom: 7px;
+  padding: 5px 0 3px;
+  background: color-mix(in srgb, var(--hue) 17%, transparent);
+  box-shadow: inset 0 0 0 1px color-mix(in srgb, var(--hue) 45%, transparent);
+  cursor: grab;
+}
+
+.clip:active { cursor: grabbing; }
+
+/* The drawing is flipped, so that its rates grow upward. */
+svg { display: block; width: 100%; height: 100%; overflow: visible; scale: 1 -1; pointer-events: none; }
+polygon { fill: var(--hue); opacity: 0.3; }
+polyline { fill: none; stroke: var(--hue); stroke-width: 1.5; vector-effect: non-scaling-stroke; }
+
+/* Trimmers are outside the clip, so that even a clip of one frame has both within reach. */
+.trimmer {
+  position: absolute;
+  top: 3px;
+  bottom: 7px;
+  width: 10px;
+  background: color-mix(in srgb, var(--hue) var(--trimmer-strength), var(--well));
+  cursor: col-resize;
+}
+
+.trimmer:hover { background: var(--hue); }
+.trimmer-start { margin-left: -10px; border-radius: 5px 0 0 5px; }
+.trimmer-end { border-radius: 0 5px 5px 0; }
+
+.thinned {
+  position: absolute;
+  bottom: 1px;
+  height: 3px;
+  background: repeating-linear-gradient(90deg, var(--over) 0 4px, transparent 0 6px);
+}
