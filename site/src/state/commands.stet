@@ -1,6 +1,7 @@
 // What the keyboard can do. One list feeds both the keys and the help.
 import widgets/shortcuts { Command }
 import ./editor
+import ./keyframes
 import ./playhead
 import ./preview
 
@@ -11,6 +12,8 @@ pub type Order =
   | first_frame
   | last_frame
   | busiest_frame
+  | add_keyframe
+  | remove_keyframe
   | undo
   | redo
   | cancel_drag
@@ -25,6 +28,9 @@ pub live all: List<Command<Order>> = [
   Command { id: Order.first_frame, label: "First frame", keys: "home" },
   Command { id: Order.last_frame, label: "Last frame", keys: "end" },
   Command { id: Order.busiest_frame, label: "Busiest frame", keys: "b" },
+  Command { id: Order.add_keyframe, label: "Add a keyframe at the playhead", keys: "k" },
+  Command { id: Order.remove_keyframe, label: "Remove the selected keyframe", keys: "delete" },
+  Command { id: Order.remove_keyframe, label: "The same, on a Mac", keys: "backspace" },
   Command { id: Order.undo, label: "Undo", keys: "mod+z" },
   Command { id: Order.redo, label: "Redo", keys: "mod+shift+z" },
   Command { id: Order.cancel_drag, label: "Cancel a drag", keys: "escape" },
@@ -38,6 +44,8 @@ pub fn run(order: Order) {
     :first_frame => playhead.seek(0)
     :last_frame => playhead.seek(preview.length - 1)
     :busiest_frame => playhead.seek(preview.original_census.busiest_frame())
+    :add_keyframe => keyframes.add(playhead.frame)
+    :remove_keyframe => keyframes.remove_selected()
     :undo => editor.undo()
     :redo => editor.redo()
     :cancel_drag => editor.cancel_drag()

@@ -11,7 +11,7 @@ import ../rules/samples { Sample }
 live saved =
   storage.slot<Workable>("effect", Sample.victory.effect(), on.outside_change: follow_another_tab())
 
-var committed: Effect = @saved.value
+pub var committed: Effect = @saved.value
 var draft: Effect? = none
 var history = History<Effect>.new(max_steps: 200)
 

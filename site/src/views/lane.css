@@ -37,3 +37,43 @@ polyline { fill: none; stroke: var(--hue); stroke-width: 1.5; vector-effect: non
   height: 3px;
   background: repeating-linear-gradient(90deg, var(--over) 0 4px, transparent 0 6px);
 }
+
+/* This covers the same rates as the curve does. */
+.keys { position: absolute; inset: 8px 0 10px; pointer-events: none; }
+
+.keyframe {
+  position: absolute;
+  width: 14px;
+  height: 14px;
+  margin: 0 0 -7px -7px;
+  outline: none;
+  cursor: move;
+  pointer-events: auto;
+}
+
+.keyframe::before {
+  content: "";
+  position: absolute;
+  inset: 2px;
+  border: 1.5px solid var(--well);
+  background: var(--hue);
+  rotate: 45deg;
+}
+
+.keyframe:is(:hover, :focus-visible, .chosen)::before { inset: 1px; background: white; }
+.keyframe.chosen { z-index: 1; }
+
+.rate {
+  position: absolute;
+  left: 18px;
+  padding: 0 4px;
+  border-radius: 4px;
+  background: white;
+  color: var(--well);
+  font-size: 11px;
+  font-weight: 700;
+  line-height: 14px;
+  pointer-events: none;
+}
+
+.late .rate { left: auto; right: 18px; }

@@ -1,0 +1,47 @@
+import test_tabs { BrowserTab, css }
+import ./pages { alive, drizzle_and_blast, enter, open_effect, pull, saved_effect }
+
+with test_tabs
+
+fn drizzle_keys(tab: BrowserTab) -> List<(Int, Int)> {
+  saved_effect(tab).emitters[0].clip.keys.map(key => (Int(key.frame), Int(key.rate)))
+}
+
+test "a double click adds a keyframe, and dragging it down ramps the rate" {
+  tab = open_effect(drizzle_and_blast())
+  tab.double_click("Drizzle clip")
+  expect drizzle_keys(tab) == [(0, 60), (60, 60)] and tab.is_visible("60/s")
+  pull(tab, "Keyframe 2 of Drizzle", -20, pixels_up: -40.0)
+  tab.pointer_up()
+  expect drizzle_keys(tab) == [(0, 60), (40, 0)]
+  expect tab.attribute(css("#track-0 polyline"), "points") == "0,60 40,0 120,0"
+  expect alive(tab) == ["100", "100"]
+}
+
+test "sliding a keyframe along with an unsteady hand leaves its rate alone" {
+  tab = open_effect(drizzle_and_blast())
+  pull(tab, "Keyframe 1 of Drizzle", 30, pixels_up: 2.0)
+  tab.pointer_up()
+  expect drizzle_keys(tab) == [(30, 60)]
+}
+
+test "K adds one keyframe at the playhead, and Delete removes all but the last" {
+  tab = open_effect(drizzle_and_blast())
+  tab.press("k")
+  tab.press("k")
+  tab.press_in("Keyframe 2 of Drizzle", "shift+up")
+  expect drizzle_keys(tab) == [(0, 60), (64, 70)]
+  tab.press_in("Keyframe 1 of Drizzle", "delete")
+  expect drizzle_keys(tab) == [(64, 70)]
+  tab.focus("Drizzle clip")
+  tab.press_in("Keyframe 1 of Drizzle", "backspace")
+  expect drizzle_keys(tab) == [(64, 70)] and tab.is_visible("A clip needs at least one keyframe.")
+}
+
+test "a keyframe that's trimmed away is hidden, and comes back" {
+  tab = open_effect(drizzle_and_blast())
+  tab.press_in("Start of Drizzle", "right")
+  expect not tab.is_visible("Keyframe 1 of Drizzle")
+  tab.press_in("Start of Drizzle", "left")
+  expect tab.is_visible("Keyframe 1 of Drizzle")
+}
