@@ -19,9 +19,24 @@
 
 body { background: var(--well); }
 
-.app { display: grid; grid-template-rows: auto 1fr auto auto; height: 100dvh; outline: none; }
+.app {
+  display: grid;
+  grid-template:
+    "toolbar  toolbar" auto
+    "stage    inspector" minmax(170px, 1fr)
+    "bar      inspector" auto
+    "timeline inspector" minmax(0, auto) / minmax(0, 1fr) 312px;
+  height: 100dvh;
+  outline: none;
+}
+
+.toolbar { grid-area: toolbar; }
+.stage { grid-area: stage; }
+.timeline { grid-area: timeline; }
+.inspector { grid-area: inspector; }
 
 .bar {
+  grid-area: bar;
   display: flex;
   flex-wrap: wrap;
   gap: 6px 20px;
@@ -41,3 +56,18 @@ body { background: var(--well); }
 /* The arrows of a number field would take up most of its room. */
 input[type=number] { appearance: textfield; font-variant-numeric: tabular-nums; }
 input::-webkit-inner-spin-button { display: none; }
+
+.setting {
+  display: grid;
+  grid-template-columns: 4.9rem minmax(0, 1fr) 3.9rem;
+  gap: 8px;
+  align-items: center;
+  min-height: 30px;
+}
+
+.setting > input { width: 100%; min-width: 0; }
+.setting > [type=number] { padding-inline: 6px; text-align: right; }
+
+.settings { display: grid; gap: 6px; }
+.settings h3 { margin: 10px 0 0; font-size: 1rem; }
+.hint { margin: 0; color: var(--muted-foreground); font-size: 12px; line-height: 1.4; }

@@ -3,6 +3,7 @@ import widgets/shortcuts
 import widgets/toasts
 import widgets/tooltips
 import ./state/commands
+import ./views/inspector { Inspector }
 import ./views/limit { LimitControl }
 import ./views/stage { Stage }
 import ./views/timeline { Timeline }
@@ -28,6 +29,7 @@ view Page() {
     <Stage/>
     <div class="bar"><Transport/><LimitControl/></div>
     <Timeline/>
+    <Inspector/>
     <toasts.ToastList/>
     <tooltips.Tooltips/>
   </main>

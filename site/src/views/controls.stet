@@ -30,7 +30,8 @@ pub view NumberField(label: Str, amount: Int, least: Int, most: Int, on.adjust: 
   />
 }
 
-// A whole drag of the thumb makes one change to the effect.
+// A whole drag of the thumb makes one change to the effect. If its last value was refused, the
+// browser may send no change event, so letting go commits too.
 pub view Slider(label: Str, amount: Int, least: Int, most: Int, on.adjust: Int) {
   <input
     type="range"
@@ -40,5 +41,21 @@ pub view Slider(label: Str, amount: Int, least: Int, most: Int, on.adjust: Int) 
     value={amount}
     on.input={on.adjust(value)}
     on.change={editor.commit()}
+    on.pointerup={editor.commit()}
   />
+}
+
+// A row of the inspector, with a slider to explore by and a number to be exact with.
+pub view Setting(label: Str, amount: Int, least: Int, most: Int, on.adjust: Int) {
+  <div class="setting">
+    <span>{label}</span>
+    <Slider label={label} amount={amount} least={least} most={most} on.adjust={on.adjust(value)}/>
+    <NumberField
+      label={label}
+      amount={amount}
+      least={least}
+      most={most}
+      on.adjust={on.adjust(value)}
+    />
+  </div>
 }

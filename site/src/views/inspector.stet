@@ -1,0 +1,72 @@
+// The panel that edits the selected emitter.
+import widgets/tabs
+import ../rules/effect { Emitter, Importance }
+import ../state/selection
+import ./source_panel { SourcePanel }
+import ./timing_panel { TimingPanel }
+
+table Topic | label: Str {
+  timing    | "Timing"
+  source    | "Source"
+}
+
+pub view Inspector() {
+  var topic = Topic.timing
+
+  <aside class="inspector" aria-label="Selected emitter">
+    if selection.emitter is some(emitter) {
+      <div class="contents" key={emitter.id} style.--hue={emitter.spray.palette.main}>
+        <Heading emitter={emitter}/>
+        <ImportancePicker chosen={emitter.importance}/>
+        <tabs.Tabs
+          id="topics"
+          aria-label="Settings"
+          items={Topic.all}
+          selected={@topic}
+          on.select={@topic = value}
+        >
+          view label(item) { {item.label} }
+        </tabs.Tabs>
+        <tabs.Panel id="topics" class="settings">
+          match @topic {
+            :timing => <TimingPanel clip={emitter.clip}/>
+            :source => <SourcePanel source={emitter.source}/>
+          }
+        </tabs.Panel>
+      </div>
+    } else {
+      <p class="empty">"Add an emitter, and its settings will be here."</p>
+    }
+  </aside>
+}
+
+view Heading(emitter: Emitter) {
+  <div class="heading">
+    <input
+      aria-label="Emitter name"
+      maxlength="40"
+      value={emitter.name}
+      on.change={selection.change(it => it.name = copy value)}
+    />
+  </div>
+}
+
+view ImportancePicker(chosen: Importance) {
+  <div class="settings">
+    <div class="importance">
+      <strong>"Importance"</strong>
+      <div class="segmented" role="group" aria-label="Importance">
+        for level in 1..=5 {
+          <button
+            aria-label="Importance {level}"
+            aria-pressed={level == chosen}
+            on.click={selection.change(it => it.importance = level)}
+          >
+            "{level}"
+          </button>
+        }
+      </div>
+    </div>
+    <p class="hint">"In a crowd, 1 is thinned first and 5 last. Equals share."</p>
+  </div>
+}
