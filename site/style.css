@@ -67,6 +67,7 @@ input::-webkit-inner-spin-button { display: none; }
 
 .setting > input { width: 100%; min-width: 0; }
 .setting > [type=number] { padding-inline: 6px; text-align: right; }
+.setting > output { font-size: 12px; font-variant-numeric: tabular-nums; text-align: right; }
 
 .settings { display: grid; gap: 6px; }
 .settings h3 { margin: 10px 0 0; font-size: 1rem; }

@@ -69,6 +69,12 @@ pub fn Emitter.title(self) -> Text {
   if @name.is_blank() { "Unnamed" } else { @name }
 }
 
+// Generation 0 is the emitter's own particles, and 1 is their bursts.
+pub fn Emitter.spray_of(self, generation: Int) -> edit Spray? {
+  if generation == 0 { return @spray }
+  (try @bursts.get(generation - 1)).spray
+}
+
 // Counts one particle along with everything that it leads to.
 pub fn family_size(bursts: [Burst]) -> Int {
   var size = 1

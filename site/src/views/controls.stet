@@ -1,5 +1,6 @@
 // Small controls that several parts of the page use.
 import icons { Icon }
+import widgets/range_slider { Range }
 import ../state/editor
 
 pub view IconButton(label: Str, icon: icons.Drawing, keys: Str? = none, ...button) {
@@ -57,5 +58,31 @@ pub view Setting(label: Str, amount: Int, least: Int, most: Int, on.adjust: Int)
       most={most}
       on.adjust={on.adjust(value)}
     />
+  </div>
+}
+
+// A row of the inspector for something that differs from one particle to the next.
+pub view RangeSetting(label: Str, low: Int, high: Int, least: Int, most: Int, on.adjust: Range) {
+  var range = Range { low, high }
+
+  task follow_the_effect {
+    restart on low, high
+
+    @range = Range { low, high }
+  }
+
+  <div class="setting">
+    <span>{label}</span>
+    <range_slider.Slider
+      aria-label={label}
+      low_label="Least {label.lower_ascii()}"
+      high_label="Most {label.lower_ascii()}"
+      min={least}
+      max={most}
+      value={edit @range}
+      on.input={on.adjust(@range)}
+      on.change={editor.commit()}
+    />
+    <output>"{low}–{high}"</output>
   </div>
 }

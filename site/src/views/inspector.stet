@@ -2,12 +2,16 @@
 import widgets/tabs
 import ../rules/effect { Emitter, Importance }
 import ../state/selection
+import ./bursts_panel { BurstsPanel }
 import ./source_panel { SourcePanel }
+import ./spray_panel { SprayPanel }
 import ./timing_panel { TimingPanel }
 
 table Topic | label: Str {
   timing    | "Timing"
   source    | "Source"
+  particle  | "Particle"
+  bursts    | "Bursts"
 }
 
 pub view Inspector() {
@@ -31,6 +35,8 @@ pub view Inspector() {
           match @topic {
             :timing => <TimingPanel clip={emitter.clip}/>
             :source => <SourcePanel source={emitter.source}/>
+            :particle => <SprayPanel spray={emitter.spray} generation={0}/>
+            :bursts => <BurstsPanel bursts={emitter.bursts}/>
           }
         </tabs.Panel>
       </div>

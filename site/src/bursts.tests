@@ -1,0 +1,69 @@
+import test_tabs { css }
+import ./pages { alive, drizzle_and_blast, enter, open_effect, saved_effect }
+import ./rules/spray { Lives, Speeds, Spray }
+
+with test_tabs
+
+test "each of a particle's settings changes its own part of the spray" {
+  tab = open_effect(drizzle_and_blast())
+  tab.click("Particle")
+  tab.click("Heart")
+  tab.click("Mint")
+  for at, label in ["Size", "Gravity", "Drag", "Sway"] { enter(tab, label, "{at + 2}") }
+  tab.type("Most life", "50")
+  tab.type("Least speed", "7")
+  expect saved_effect(tab).emitters[0].spray == Spray {
+    shape: :heart,
+    palette: :mint,
+    size: 2,
+    life: Lives { low: 20, high: 50 },
+    speed: Speeds { low: 7, high: 60 },
+    gravity: 3,
+    drag: 4,
+    sway: 5,
+  }
+
+  tab.click("Undo")
+  expect tab.value("Least speed") == "60" and tab.value("Most life") == "50"
+}
+
+test "dying particles burst, and removing the first burst takes the second with it" {
+  tab = open_effect(drizzle_and_blast())
+  tab.click("Select Blast")
+  tab.click("Bursts")
+  tab.click("Burst on death")
+  enter(tab, "Count", "3")
+  enter(tab, "Frame", "100")
+  expect alive(tab) == ["320", "100"]
+
+  tab.click("Make those burst too")
+  enter(tab, css("#burst-2 [aria-label=Gravity]"), "-9")
+  expect saved_effect(tab).emitters[1].bursts.map(it => Int(it.spray.gravity)) == [80, -9]
+  expect tab.has_text(css(".inspector"), "Each particle leads to 15 more.")
+  expect not tab.is_visible("Make those burst too")
+
+  // That leaves the drizzle born on frames 81 to 100, which lost those up to frame 89.
+  tab.click("Remove the first burst")
+  expect alive(tab) == ["20", "11"] and tab.is_visible("Burst on death")
+}
+
+test "a burst only offers colors once it has stopped keeping its parent's" {
+  tab = open_effect(drizzle_and_blast())
+  tab.click("Bursts")
+  tab.click("Burst on death")
+  expect not tab.is_visible("Rose")
+  tab.click("Keep the parent's color")
+  tab.click("Rose")
+  drizzle = saved_effect(tab).emitters[0]
+  expect drizzle.bursts[0].spray.palette == :rose and drizzle.spray.palette == :gold
+}
+
+test "an edit that would make too many particles is refused, and says why" {
+  tab = open_effect(drizzle_and_blast())
+  tab.click("Bursts")
+  tab.click("Burst on death")
+  tab.click("Make those burst too")
+  enter(tab, css("#burst-1 [aria-label=Count]"), "60")
+  expect tab.value(css("#burst-1 [aria-label=Count]")) == "4"
+  expect tab.has_text(css(".toast"), "over 30,000 particles")
+}
