@@ -13,8 +13,19 @@
   --limit: #ffffff;
 
   --head-width: 232px;
-  --lane-margin: 14px;
+  --lane-margin: 18px;
   --graph-height: 108px;
+}
+
+.app.dark {
+  --background: var(--panel);
+  --card: var(--panel);
+  --popover: #211c3a;
+  --secondary: #2b2549;
+  --muted: #241f42;
+  --accent: #332c57;
+  --border: var(--rule);
+  --muted-foreground: #aba5cc;
 }
 
 body { background: var(--well); }
@@ -52,6 +63,11 @@ body { background: var(--well); }
   grid-template-columns: var(--head-width) minmax(0, 1fr);
   padding-right: var(--lane-margin);
 }
+
+/* extra/sortable draws each track as a card with a grip. Here it's a plain row under its grip. */
+.tracks { gap: 0; }
+.tracks > li { position: relative; display: block; padding: 0; border: 0; border-radius: 0; }
+.tracks > li > button { position: absolute; top: 4px; left: 0; z-index: 1; width: 26px; min-width: 0; }
 
 /* The arrows of a number field would take up most of its room. */
 input[type=number] { appearance: textfield; font-variant-numeric: tabular-nums; }

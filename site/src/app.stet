@@ -13,14 +13,18 @@ import ./views/transport { Transport }
 var listener = shortcuts.Listener()
 
 fn press_key(event: KeyEvent) {
-  if not (event.ctrl or event.meta) and needs_its_keys(event) { return }
+  if is_for_its_target(event) { return }
   if @listener.press(event, commands.all) is some(order) { commands.run(order) }
 }
 
-// Sliders, checkboxes and tabs have their own uses for the arrow keys and the space bar.
-fn needs_its_keys(event: KeyEvent) -> Bool {
+// Some controls have their own use for a key, which comes before the page's.
+fn is_for_its_target(event: KeyEvent) -> Bool {
   target = browser.event_of(event.handle)?.target?.as<Element>() else return false
-  target.matches("input, [role=tab]")
+  match event.key {
+    " " => target.matches("[type=checkbox], [role=menuitem], .tracks > li > button")
+    "ArrowLeft" | "ArrowRight" | "Home" | "End" => target.matches("input, [role=tab]")
+    else => false
+  }
 }
 
 view Page() {

@@ -44,10 +44,12 @@ test "a whole drag of a slider is one step to undo" {
   expect tab.value("Particle limit") == "0" and tab.is_disabled("Redo")
 }
 
-test "the arrow keys on a slider move the slider, and not the playhead" {
+test "the arrow keys on a slider move the slider, and the space bar still plays" {
   tab = open_effect(drizzle_and_blast())
   tab.press_in("Particle limit slider", "right")
   expect (tab.value("Particle limit"), tab.value("Frame")) == ("101", "64")
+  tab.press("space")
+  expect tab.is_visible("Pause")
 }
 
 test "changes and their undoing outlast a reload" {

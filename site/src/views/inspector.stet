@@ -1,8 +1,11 @@
 // The panel that edits the selected emitter.
+import icons
 import widgets/tabs
 import ../rules/effect { Emitter, Importance }
+import ../state/emitters
 import ../state/selection
 import ./bursts_panel { BurstsPanel }
+import ./controls { IconButton }
 import ./source_panel { SourcePanel }
 import ./spray_panel { SprayPanel }
 import ./timing_panel { TimingPanel }
@@ -54,6 +57,13 @@ view Heading(emitter: Emitter) {
       value={emitter.name}
       on.change={selection.change(it => it.name = copy value)}
     />
+    <IconButton
+      label="Duplicate emitter"
+      icon={icons.copy_icon}
+      disabled={emitters.is_full}
+      on.click={emitters.duplicate_selected()}
+    />
+    <IconButton label="Delete emitter" icon={icons.trash_2} on.click={emitters.remove_selected()}/>
   </div>
 }
 

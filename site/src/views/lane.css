@@ -17,18 +17,26 @@ svg { display: block; width: 100%; height: 100%; overflow: visible; scale: 1 -1;
 polygon { fill: var(--hue); opacity: 0.3; }
 polyline { fill: none; stroke: var(--hue); stroke-width: 1.5; vector-effect: non-scaling-stroke; }
 
-/* Trimmers are outside the clip, so that even a clip of one frame has both within reach. */
+/* Trimmers are outside the clip, so that even a clip of one frame has both within reach. They're
+   wide enough that a keyframe on the clip's edge leaves most of one uncovered. */
 .trimmer {
   position: absolute;
   top: 3px;
   bottom: 7px;
-  width: 10px;
+  width: 14px;
   background: color-mix(in srgb, var(--hue) var(--trimmer-strength), var(--well));
   cursor: col-resize;
 }
 
+.trimmer::before {
+  content: "";
+  position: absolute;
+  inset: 10px 6px;
+  background: rgb(0 0 0 / 0.35);
+}
+
 .trimmer:hover { background: var(--hue); }
-.trimmer-start { margin-left: -10px; border-radius: 5px 0 0 5px; }
+.trimmer-start { margin-left: -14px; border-radius: 5px 0 0 5px; }
 .trimmer-end { border-radius: 0 5px 5px 0; }
 
 .thinned {
@@ -43,9 +51,9 @@ polyline { fill: none; stroke: var(--hue); stroke-width: 1.5; vector-effect: non
 
 .keyframe {
   position: absolute;
-  width: 14px;
-  height: 14px;
-  margin: 0 0 -7px -7px;
+  width: 12px;
+  height: 12px;
+  margin: 0 0 -6px -6px;
   outline: none;
   cursor: move;
   pointer-events: auto;
@@ -54,13 +62,13 @@ polyline { fill: none; stroke: var(--hue); stroke-width: 1.5; vector-effect: non
 .keyframe::before {
   content: "";
   position: absolute;
-  inset: 2px;
+  inset: 1px;
   border: 1.5px solid var(--well);
   background: var(--hue);
   rotate: 45deg;
 }
 
-.keyframe:is(:hover, :focus-visible, .chosen)::before { inset: 1px; background: white; }
+.keyframe:is(:hover, :focus-visible, .chosen)::before { inset: 0; background: white; }
 .keyframe.chosen { z-index: 1; }
 
 .rate {
@@ -72,7 +80,7 @@ polyline { fill: none; stroke: var(--hue); stroke-width: 1.5; vector-effect: non
   color: var(--well);
   font-size: 11px;
   font-weight: 700;
-  line-height: 14px;
+  line-height: 13px;
   pointer-events: none;
 }
 

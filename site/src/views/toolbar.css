@@ -9,3 +9,6 @@
 
 h1 { display: flex; gap: 8px; align-items: center; margin: 0 12px 0 0; font-size: 1.1rem; white-space: nowrap; }
 h1 :global(svg) { color: #ffc83d; }
+
+select { width: auto; }
+.preset-dot { width: 10px; height: 10px; border-radius: 50%; }

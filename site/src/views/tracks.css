@@ -1,13 +1,15 @@
 .track {
   --lane: var(--well);
   --trimmer-strength: 42%;
-  height: 46px;
+  height: 44px;
   border-bottom: 1px solid var(--rule);
 }
 
 .track.selected { --lane: #1a1630; --trimmer-strength: 80%; background: #241f42; }
 
-.head { display: flex; align-items: center; min-width: 0; padding: 0 12px 0 30px; }
+.silent :global(.lane) > :global(*) { opacity: 0.35; }
+
+.head { display: flex; align-items: center; min-width: 0; padding: 0 16px 0 24px; }
 .name { display: grid; grid-template-columns: minmax(0, 1fr); gap: 0; flex: 1; min-width: 0; padding: 2px 4px; line-height: 1.3; text-align: left; }
 .name, .name[aria-pressed=true] { background: none; }
 strong { overflow: hidden; text-overflow: ellipsis; white-space: nowrap; }

@@ -1,13 +1,32 @@
 // A row on the timeline for each emitter.
+import icons
+import extra/sortable { Sortable }
 import ../rules/census { Tally }
 import ../rules/effect { Emitter }
 import ../state/editor
+import ../state/emitters
 import ../state/preview
 import ../state/selection
+import ./controls { IconButton }
 import ./lane { Lane }
 
 pub view Tracks() {
-  for emitter in editor.current.emitters { <Track emitter={emitter}/> }
+  if editor.current.emitters.is_empty() {
+    <p class="empty">"There's nothing here yet. Choose “Add emitter” to begin."</p>
+    return
+  }
+
+  <Sortable
+    class="tracks"
+    label="Emitters, from front to back"
+    items={editor.current.emitters}
+    id={emitter => Int(emitter.id)}
+    name={emitter => emitter.title()}
+    by_handle_only
+    on.move={emitters.rearrange(value)}
+  >
+    view row(emitter) { <Track emitter={emitter}/> }
+  </Sortable>
 }
 
 view Track(emitter: Emitter) {
@@ -17,6 +36,7 @@ view Track(emitter: Emitter) {
     id="track-{emitter.id}"
     class="track timeline-row"
     class.selected={@is_selected}
+    class.silent={emitter.is_muted}
     style.--hue={emitter.spray.palette.main}
   >
     <div class="head">
@@ -29,6 +49,11 @@ view Track(emitter: Emitter) {
         <strong>{emitter.title()}</strong>
         <Standing emitter={emitter}/>
       </button>
+      <IconButton
+        label="{if emitter.is_muted { "Unmute" } else { "Mute" }} {emitter.title()}"
+        icon={if emitter.is_muted { icons.eye_off } else { icons.eye }}
+        on.click={emitters.toggle_mute(emitter.id)}
+      />
     </div>
     <Lane emitter={emitter}/>
   </div>
@@ -43,7 +68,7 @@ view Standing(emitter: Emitter) {
       for pip in 1..=5 { <i class.lit={pip <= emitter.importance}></i> }
     </span>
     <span class="kept" class.cut={@tally.kept < @tally.total()}>
-      "{@tally.percent_kept()}% kept"
+      if emitter.is_muted { "Muted" } else { "{@tally.percent_kept()}% kept" }
     </span>
   </small>
 }
