@@ -12,6 +12,7 @@
 figure { width: min(50cqw - 28px, (100cqh - 78px) * 16 / 9 + 32px); margin: 0; }
 
 figcaption {
+  container-type: inline-size;
   display: flex;
   gap: 10px;
   align-items: center;
@@ -45,5 +46,18 @@ h2 { margin: 0; font-size: 1.05rem; }
   background: #2c2848;
 }
 
-.screen { position: relative; aspect-ratio: 16 / 9; overflow: hidden; border-radius: 13px; }
-.screen > canvas, .screen > :global(svg) { position: absolute; inset: 0; width: 100%; height: 100%; }
+.screen { position: relative; aspect-ratio: 16 / 9; }
+
+.screen > canvas, .screen > :global(svg) {
+  position: absolute;
+  inset: 0;
+  width: 100%;
+  height: 100%;
+  border-radius: 13px;
+}
+
+.ghosts[aria-pressed=true] { background: white; color: var(--well); }
+
+@container (width < 410px) {
+  .ghosts span { display: none; }
+}

@@ -1,23 +1,51 @@
 // The two phones, which show the same frame of both versions.
 import browser
+import icons { Icon }
 import ../rules/effect { screen_height, screen_width }
 import ../rules/sprite { Sprite }
 import ../state/playhead
 import ../state/preview
+import ../state/selection
 import ./backdrop { Backdrop }
 import ./paint { paint, sharpness }
+import ./source_mark { SourceMark }
 
 pub view Stage() {
+  var shows_ghosts = false
   live original = preview.original.sprites(playhead.frame)
   live lighter = preview.lighter.sprites(playhead.frame)
+  live ghosts = if @shows_ghosts { preview.lighter.ghosts(playhead.frame) } else { List<Sprite>() }
 
   <section class="stage" aria-label="Preview">
-    <Phone id="original" title="Original" sprites={@original} ghosts={[]}/>
-    <Phone id="lighter" title="Lighter" sprites={@lighter} ghosts={[]}/>
+    <Phone id="original" title="Original" sprites={@original} ghosts={[]}>
+      view overlay() {
+        if selection.emitter is some(emitter) { <SourceMark emitter={emitter}/> }
+      }
+    </Phone>
+    <Phone id="lighter" title="Lighter" sprites={@lighter} ghosts={@ghosts}>
+      view tools() {
+        <button
+          class="small ghost ghosts"
+          aria-label="Show removed"
+          data-tip="Outline the particles that were removed"
+          aria-pressed={@shows_ghosts}
+          on.click={@shows_ghosts = not @shows_ghosts}
+        >
+          <Icon name={icons.ghost}/><span>"Show removed"</span>
+        </button>
+      }
+    </Phone>
   </section>
 }
 
-view Phone(id: HtmlName, title: Str, sprites: List<Sprite>, ghosts: List<Sprite>) {
+view Phone(
+  id: HtmlName,
+  title: Str,
+  sprites: List<Sprite>,
+  ghosts: List<Sprite>,
+  tools: view(),
+  overlay: view(),
+) {
   var canvas: HTMLCanvasElement? = none
   live excess = sprites.size - preview.limit
 
@@ -31,6 +59,7 @@ view Phone(id: HtmlName, title: Str, sprites: List<Sprite>, ghosts: List<Sprite>
     <figcaption>
       <h2>{title}</h2>
       <span class="alive"><strong>{sprites.size.with_commas()}</strong>" alive"</span>
+      tools()
       if @excess > 0 {
         <span class="badge danger">"{@excess.with_commas()} over the limit"</span>
       } else {
@@ -47,6 +76,7 @@ view Phone(id: HtmlName, title: Str, sprites: List<Sprite>, ghosts: List<Sprite>
           aria-label="{title} version, at frame {playhead.frame}"
           on.mount={@canvas = element}
         ></canvas>
+        overlay()
       </div>
     </div>
   </figure>

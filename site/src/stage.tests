@@ -1,0 +1,55 @@
+import test_tabs { BrowserTab, css }
+import ./pages { alive, enter, open_effect, saved_effect }
+import ./rules/effect { Effect, Emitter, Importance, Source }
+import ./rules/helpers { effect_of, plain_emitter }
+
+with test_tabs
+
+// One large square of confetti, which drifts to the right at a pixel a frame.
+fn drifter(id: Int, x: Int, importance: Importance) -> Emitter {
+  var emitter = plain_emitter(id, end: 1, life: 120, importance: importance)
+  emitter.source = Source { x, y: 100, direction: 90, spread: 0 }
+  emitter.spray.shape = :confetti
+  emitter.spray.size = 40
+  emitter
+}
+
+fn two_drifters() -> Effect {
+  Effect { ..effect_of([drifter(0, 100, 1), drifter(1, 400, 2)]), limit: 1 }
+}
+
+// Whether anything is painted on a phone at this pixel of the game's screen.
+fn is_painted(tab: BrowserTab, phone: Str, x: F64, y: F64) -> Bool {
+  canvas = css("#{phone} canvas")
+  scale = tab.bounding_box(canvas).width / 640.0
+  tab.color_at(canvas, x * scale, y * scale).a > 0
+}
+
+test "the survivor is painted in the same place on both phones, and leaves no trail" {
+  tab = open_effect(two_drifters())
+  enter(tab, "Frame", "60")
+  expect [100.0, 160.0, 400.0, 460.0].map(x => is_painted(tab, "original", x, 100.0))
+    == [false, true, false, true]
+  expect [100.0, 160.0, 400.0, 460.0].map(x => is_painted(tab, "lighter", x, 100.0))
+    == [false, false, false, true]
+}
+
+test "a removed particle can be outlined, and still isn't counted" {
+  tab = open_effect(two_drifters())
+  enter(tab, "Frame", "60")
+  tab.click("Show removed")
+  expect List.filled_by(14, step => is_painted(tab, "lighter", 170.0 + F64(step), 100.0)).has(true)
+  expect not is_painted(tab, "lighter", 160.0, 100.0) and alive(tab) == ["2", "1"]
+}
+
+test "dragging the pin moves the source, which stops at the screen's edge" {
+  tab = open_effect(two_drifters())
+  pin = "Source of Emitter 0"
+  screen = tab.bounding_box(css("#original canvas"))
+  tab.point_at(pin, 9.0, 9.0)
+  tab.pointer_down()
+  tab.point_at(pin, 9.0 + screen.width / 4.0, 9.0 - screen.height / 2.0)
+  tab.pointer_up()
+  source = saved_effect(tab).emitters[0].source
+  expect (source.x, source.y) == (260, 0)
+}
