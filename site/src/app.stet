@@ -3,6 +3,7 @@ import widgets/shortcuts
 import widgets/toasts
 import widgets/tooltips
 import ./state/commands
+import ./state/files
 import ./views/inspector { Inspector }
 import ./views/limit { LimitControl }
 import ./views/stage { Stage }
@@ -28,7 +29,11 @@ fn is_for_its_target(event: KeyEvent) -> Bool {
 }
 
 view Page() {
-  <main class="app dark" on.keydown={press_key(event)}>
+  <main
+    class="app dark"
+    on.keydown={press_key(event)}
+    on.drop={for file in event.files { files.open_file(file) }}
+  >
     <Toolbar/>
     <Stage/>
     <div class="bar"><Transport/><LimitControl/></div>

@@ -1,14 +1,15 @@
 // A flight is a formula, and not a simulation. Any moment of it can be worked out directly, so
 // going backward costs no more than going forward, and no error builds up.
+import json { Json }
 import ./clip { frames_per_second }
 
 // This is in radians a second.
 const sway_speed = 5.0
 
-pub data Point { x: F64, y: F64 }
+pub data Point is Json { x: F64, y: F64 }
 
 // The units are pixels and seconds, and y grows downward.
-pub data Flight {
+pub data Flight is Json {
   start: Point,
   velocity: Point,
   gravity: F64 = 0.0,

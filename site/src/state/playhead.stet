@@ -30,6 +30,11 @@ pub fn seek(target: Int) {
   @position = target.clamp(0, preview.length - 1)
 }
 
+// Goes back to the first frame if it's playing. If it's paused, that frame would look empty.
+pub fn start_over() {
+  @position = if @motion == :paused { preview.original_census.busiest_frame() } else { 0 }
+}
+
 pub fn step(frames: Int) { seek(@frame + frames) }
 
 pub fn pause() { @motion = :paused }

@@ -12,3 +12,7 @@ h1 :global(svg) { color: #ffc83d; }
 
 select { width: auto; }
 .preset-dot { width: 10px; height: 10px; border-radius: 50%; }
+.file-buttons { display: flex; gap: 4px; }
+
+.title { flex: 1; min-width: 5rem; max-width: 16rem; margin: 0 auto; text-align: center; text-overflow: ellipsis; }
+.title:not(:hover, :focus) { border-color: transparent; background: none; }

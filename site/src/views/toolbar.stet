@@ -1,10 +1,14 @@
 // The bar along the top, whose buttons act on the whole effect.
 import icons { Icon }
+import uploads
 import widgets/menus
 import ../rules/presets { Preset }
+import ../rules/samples { Sample }
 import ../state/editor
 import ../state/emitters
+import ../state/files
 import ./controls { IconButton }
+import ./export_dialog { ExportDialog }
 
 pub view Toolbar() {
   <header class="toolbar">
@@ -23,13 +27,21 @@ pub view Toolbar() {
       disabled={not editor.can_redo}
       on.click={editor.redo()}
     />
+    <input
+      class="title"
+      aria-label="Effect name"
+      maxlength="40"
+      value={editor.current.name}
+      on.change={editor.change(it => it.name = copy value)}
+    />
+    <FileButtons/>
   </header>
 }
 
 view AddMenu() {
   <menus.Menu aria-label="Add emitter">
     view label() {
-      <Icon name={icons.plus}/><span class="wide-only">"Add emitter"</span>
+      <Icon name={icons.plus}/><span class="word">"Add emitter"</span>
     }
     for preset in Preset.all {
       <menus.MenuItem on.click={emitters.add(preset)}>
@@ -49,4 +61,33 @@ view LengthPicker() {
   >
     for seconds in 1..=10 { <option value="{seconds}">"{seconds} s"</option> }
   </select>
+}
+
+view FileButtons() {
+  var is_exporting = false
+
+  <div class="file-buttons">
+    <menus.Menu class="ghost" aria-label="Samples">
+      view label() {
+        <Icon name={icons.library}/><span class="word">"Samples"</span>
+      }
+      for sample in Sample.all {
+        <menus.MenuItem on.click={files.open(sample.effect())}>{sample.label}</menus.MenuItem>
+      }
+    </menus.Menu>
+    <uploads.FileButton
+      class="ghost"
+      aria-label="Open"
+      accept=".json"
+      multiple={false}
+      on.files={for file in value { files.open_file(file) }}
+    >
+      <Icon name={icons.folder_open}/><span class="word">"Open"</span>
+    </uploads.FileButton>
+    <button class="ghost" aria-label="Save" on.click={files.download_effect()}>
+      <Icon name={icons.save}/><span class="word">"Save"</span>
+    </button>
+    <button class="primary" on.click={@is_exporting = true}>"Export"</button>
+  </div>
+  if @is_exporting { <ExportDialog on.close={@is_exporting = false}/> }
 }

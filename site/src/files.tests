@@ -1,0 +1,68 @@
+import json
+import test_tabs { BrowserTab, css, role }
+import ./pages { alive, drizzle_and_blast, enter, open_effect, open_paused, saved_effect }
+import ./rules/effect { Effect }
+import ./rules/export { Export }
+import ./rules/helpers { effect_of, plain_burst, plain_emitter }
+
+with test_tabs
+
+fn drop(tab: BrowserTab, text: Str) {
+  tab.add_file("dropped.json", "application/json", text.bytes)
+  tab.drop_files(css("main"), ["dropped.json"])
+}
+
+test "an effect that's saved opens in another browser" {
+  tab = open_effect(drizzle_and_blast())
+  enter(tab, "Effect name", "Rainy day")
+  tab.click("Save")
+  file = tab.downloads()[0]
+  expect file.name == "Rainy day.effect.json"
+
+  other = test_tabs.open_tab("/", browser: "colleague")
+  other.click("Pause")
+  other.add_file(file.name, "application/json", file.body)
+  other.type(css("[type=file]"), file.name)
+  expect saved_effect(other) == Effect { ..drizzle_and_blast(), name: "Rainy day" }
+  expect alive(other) == ["120", "100"]
+}
+
+test "a file that's damaged or too heavy is refused, and the effect stays" {
+  tab = open_effect(drizzle_and_blast())
+  good = json.encode(drizzle_and_blast())
+  heavy = effect_of([plain_emitter(0, rate: 1200, bursts: [plain_burst(60, 9)])])
+  drop(
+    tab,
+    each("", good.first_bytes(90), good.replace(`"end":65`, `"end":60`), json.encode(heavy)),
+  )
+  expect tab.is_visible("dropped.json isn't an effect that this editor can open.")
+  expect alive(tab) == ["120", "100"] and tab.is_disabled("Undo")
+}
+
+test "opening a sample can be undone" {
+  tab = open_effect(drizzle_and_blast())
+  tab.click("Samples")
+  tab.click(role(:menuitem, "Fireworks finale"))
+  expect tab.value("Effect name") == "Fireworks finale" and tab.count(css(".track")) == 4
+  tab.click("Undo")
+  expect saved_effect(tab) == drizzle_and_blast()
+}
+
+test "the export reports what each emitter lost, and holds only the survivors" {
+  var effect = drizzle_and_blast()
+
+  // Of the drizzle's 120 drops, 45 are crowded out and take their splashes. So are the splashes of
+  // the one that dies on frame 64.
+  effect.emitters[0].bursts = [plain_burst(2, 1)]
+  tab = open_effect(effect)
+  tab.click("Export")
+  expect tab.texts(css("dialog td"))
+    == ["Blast", "4", "100", "0", "0", "Drizzle", "1", "223", "47", "90"]
+  expect tab.texts(css("#export-summary"))
+    == ["It keeps 323 of 460 particles, and peaks at 100 alive where the original has 122."]
+
+  tab.click("Download JSON")
+  file = json.decode<Export>(tab.downloads()[0].body)
+  expect (file.limit, file.frames, file.particles.size) == (100, 180, 323)
+  expect file.particles.count(it => it.emitter == "Blast") == 100
+}

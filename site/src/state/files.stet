@@ -1,0 +1,37 @@
+// Opens and downloads effects. Opening one is a step like any other, so it can be undone.
+import browser
+import json
+import widgets/toasts
+import ../rules/effect { Effect, Workable }
+import ../rules/export { Export }
+import ./editor
+import ./playhead
+import ./preview
+
+// The largest effect is far smaller than this, so a file that's larger isn't worth reading.
+const max_file_size = 1_000_000
+
+pub fn open(opened: Effect) {
+  editor.change(effect => effect = copy opened)
+  playhead.start_over()
+  toasts.show("Opened “{opened.name}”. Undo brings back what was here.")
+}
+
+pub action open_file(file: File) {
+  queue if running
+
+  text = if Files.size(file) <= max_file_size { await Files.read_text(file) } else { none }
+  if json.try_decode<Workable>(text else "") is some(effect) { return open(effect) }
+  toasts.show("{Files.name(file)} isn't an effect that this editor can open.", kind: :error)
+}
+
+pub fn download_effect() { download(json.encode(editor.current), "effect") }
+
+pub fn download_lighter_version() {
+  download(json.encode(Export.of(editor.current, preview.lighter)), "lighter")
+}
+
+fn download(text: Str, kind: Str) {
+  name = if editor.current.name.is_blank() { "Sparkle" } else { editor.current.name.trim() }
+  Files.download(File([text], "{name}.{kind}.json"))
+}
