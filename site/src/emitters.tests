@@ -14,9 +14,9 @@ test "a new emitter starts at the playhead, or as near as fits, and is selected"
   tab = open_effect(drizzle_and_blast())
   add(tab, "Star blast")
   expect tab.value("Emitter name") == "Star blast" and tab.value("Starts at") == "64"
-  add(tab, "Confetti")
+  add(tab, "Coin fountain")
   expect (tab.value("Starts at"), tab.value("Ends at")) == ("30", "180")
-  expect names(tab) == ["Confetti", "Star blast", "Drizzle", "Blast"]
+  expect names(tab) == ["Coin fountain", "Star blast", "Drizzle", "Blast"]
 }
 
 test "duplicates get their own names and paths, until there are eight" {

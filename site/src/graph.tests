@@ -23,6 +23,16 @@ test "the figures give both peaks, the crowded frames and the share that's kept"
   expect tab.count(css("rect.crowded")) == 0
 }
 
+test "the verdict names the thinned emitters, from the least important" {
+  tab = open_effect(drizzle_and_blast())
+  expect tab.texts(css("#verdict strong")) == ["Thinned to fit: Drizzle."]
+  tab.click("Importance 5")
+  enter(tab, "Particle limit", "10")
+  expect tab.texts(css("#verdict strong")) == ["Thinned to fit: Blast and Drizzle."]
+  enter(tab, "Particle limit", "120")
+  expect tab.texts(css("#verdict")) == ["Every frame fits the limit, so nothing is removed."]
+}
+
 test "the graph stacks the drizzle on the more important blast, in both versions" {
   tab = open_effect(drizzle_and_blast())
   expect heights(tab, "#graph polyline", 9) == ["10"]

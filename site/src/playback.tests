@@ -81,3 +81,14 @@ test "a frame has the same pixels however the playhead reached it" {
     expect pixels(tab) == jumped and alive(tab) == counts
   }
 }
+
+test "the help lists the keys, which wait until it's closed" {
+  tab = open_paused()
+  tab.click("Help")
+  expect tab.has_text(css("dialog"), "Play backward")
+  tab.press("j")
+  tab.press("escape")
+  expect tab.is_visible("Play") and tab.count(css("dialog")) == 0
+  tab.press("j")
+  expect tab.is_visible("Pause")
+}

@@ -39,10 +39,10 @@ fn Preset.importance(self) -> Importance {
 
 fn Preset.clip(self) -> Clip {
   match self {
-    :coins => ramps([(0, 10), (24, 90), (80, 50), (130, 0)])
-    :fireworks => ramps([(0, 2), (70, 6), (120, 2)])
-    :stars => ramps([(0, 420), (26, 0)])
-    :confetti => ramps([(0, 20), (40, 130), (150, 10)])
+    :coins => ramps([(0, 20), (24, 120), (90, 80), (150, 0)])
+    :fireworks => ramps([(0, 4), (60, 8), (120, 2)])
+    :stars => ramps([(0, 600), (30, 0)])
+    :confetti => ramps([(0, 120), (50, 200), (200, 50)])
     :twinkles => Clip.steady(0, 120, 70)
     :hearts => ramps([(0, 10), (50, 50), (120, 5)])
     :bubbles => Clip.steady(0, 120, 24)
@@ -72,11 +72,11 @@ fn Preset.source(self) -> Source {
 fn Preset.spray(self) -> Spray {
   match self {
     :coins => Spray { ..basic(:coin, :gold, 19, (75, 100), (330, 560)), gravity: 680, drag: 2 }
-    :fireworks => Spray { ..basic(:spark, :fire, 7, (34, 46), (420, 560)), gravity: 260, drag: 6 }
+    :fireworks => Spray { ..basic(:spark, :fire, 7, (36, 48), (480, 620)), gravity: 260, drag: 6 }
     :stars => Spray { ..basic(:star, :ice, 17, (45, 80), (160, 640)), gravity: 90, drag: 22 }
     :confetti => Spray {
-      ..basic(:confetti, :party, 10, (110, 160), (60, 240)),
-      gravity: 260,
+      ..basic(:confetti, :party, 10, (85, 125), (90, 320)),
+      gravity: 320,
       drag: 20,
       sway: 9,
     }
@@ -94,8 +94,8 @@ fn Preset.spray(self) -> Spray {
 fn Preset.bursts(self) -> List<Burst> {
   match self {
     :fireworks => {
-      shell = Spray { ..basic(:spark, :fire, 5, (32, 44), (170, 260)), gravity: 90, drag: 26 }
-      embers = Spray { ..basic(:glow, :fire, 4, (16, 28), (20, 60)), gravity: 70, drag: 10 }
+      shell = Spray { ..basic(:spark, :fire, 6, (32, 44), (170, 260)), gravity: 90, drag: 26 }
+      embers = Spray { ..basic(:glow, :fire, 5, (16, 28), (20, 60)), gravity: 70, drag: 10 }
       [Burst { count: 26, spray: shell }, Burst { count: 2, spray: embers }]
     }
     :bubbles => {

@@ -15,10 +15,10 @@ pub fn Sample.effect(self) -> Effect {
   emitters = match self {
     :victory => [
       placed(:stars, 6),
-      placed(:coins, 22),
-      placed(:fireworks, 70),
-      placed(:confetti, 30),
-      Emitter { ..placed(:twinkles, 0), clip: Clip.steady(0, 260, 70) },
+      placed(:coins, 30),
+      placed(:fireworks, 40),
+      placed(:confetti, 10),
+      Emitter { ..placed(:twinkles, 0), clip: Clip.steady(20, 240, 120) },
     ]
     :finale => [
       rockets("Big finish", :gold, 5, ramps([(150, 20), (180, 6)])),
@@ -42,7 +42,7 @@ pub fn Sample.effect(self) -> Effect {
 }
 
 fn Sample.limit(self) -> Limit {
-  if self == :sweetheart { 200 } else { 300 }
+  if self == :sweetheart { 200 } else { 500 }
 }
 
 fn placed(preset: Preset, start: Int) -> Emitter {

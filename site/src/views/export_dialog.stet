@@ -61,7 +61,7 @@ view Report() {
     data_table.column("importance", "Importance", numeric: true),
     data_table.column("kept", "Kept", numeric: true),
     data_table.column("crowded_out", "Crowded out", numeric: true),
-    data_table.column("orphaned", "Lost with a parent", numeric: true),
+    data_table.column("orphaned", "Lost with a parent", width: 160, numeric: true),
   ]
   live report = data_table.table(
     @rows,

@@ -1,15 +1,18 @@
 .stage {
   container-type: size;
-  display: flex;
-  gap: 20px;
-  align-items: center;
-  justify-content: center;
+  display: grid;
+  grid-template-columns: auto auto;
+  gap: 14px 20px;
+  place-content: center;
   height: 100%;
   background: radial-gradient(ellipse at 50% 60%, #1d1838, var(--well) 75%);
 }
 
+.stage > :global(#verdict) { grid-column: 1 / -1; contain: inline-size; text-align: center; }
+.stage > :global(#verdict) :global(strong) { color: var(--foreground); }
+
 /* A phone is as large as fits both beside the other and under its caption. */
-figure { width: min(50cqw - 28px, (100cqh - 78px) * 16 / 9 + 32px); margin: 0; }
+figure { width: min(50cqw - 28px, (100cqh - 96px) * 16 / 9 + 32px); margin: 0; }
 
 figcaption {
   container-type: inline-size;

@@ -9,6 +9,7 @@ import ../state/selection
 import ./backdrop { Backdrop }
 import ./paint { paint, sharpness }
 import ./source_mark { SourceMark }
+import ./verdict { Verdict }
 
 pub view Stage() {
   var shows_ghosts = false
@@ -35,6 +36,7 @@ pub view Stage() {
         </button>
       }
     </Phone>
+    <Verdict/>
   </section>
 }
 

@@ -9,8 +9,11 @@ import ../state/emitters
 import ../state/files
 import ./controls { IconButton }
 import ./export_dialog { ExportDialog }
+import ./help { Help }
 
 pub view Toolbar() {
+  var shows_help = false
+
   <header class="toolbar">
     <h1><Icon name={icons.sparkles}/><span>"Sparkle Burst Editor"</span></h1>
     <AddMenu/>
@@ -35,6 +38,8 @@ pub view Toolbar() {
       on.change={editor.change(it => it.name = copy value)}
     />
     <FileButtons/>
+    <IconButton label="Help" icon={icons.circle_question_mark} on.click={@shows_help = true}/>
+    if @shows_help { <Help on.close={@shows_help = false}/> }
   </header>
 }
 
