@@ -34,7 +34,8 @@ body { background: var(--well); }
   display: grid;
   grid-template:
     "toolbar  toolbar" auto
-    "stage    inspector" minmax(170px, 1fr)
+    "stage    inspector" minmax(200px, 1fr)
+    "splitter inspector" auto
     "bar      inspector" auto
     "timeline inspector" minmax(0, auto) / minmax(0, 1fr) 312px;
   height: 100dvh;
@@ -43,6 +44,7 @@ body { background: var(--well); }
 
 .toolbar { grid-area: toolbar; }
 .stage { grid-area: stage; }
+.splitter { grid-area: splitter; }
 .timeline { grid-area: timeline; }
 .inspector { grid-area: inspector; }
 
@@ -53,7 +55,7 @@ body { background: var(--well); }
   gap: 6px 20px;
   align-items: center;
   justify-content: space-between;
-  padding: 6px 12px;
+  padding: 1px 12px 6px;
   border-bottom: 1px solid var(--rule);
   background: var(--panel);
 }
@@ -88,3 +90,20 @@ input::-webkit-inner-spin-button { display: none; }
 .settings { display: grid; gap: 6px; }
 .settings h3 { margin: 10px 0 0; font-size: 1rem; }
 .hint { margin: 0; color: var(--muted-foreground); font-size: 12px; line-height: 1.4; }
+
+/* On a narrow screen the page scrolls, and the phones stay in sight above whatever is being edited. */
+@media (width < 900px) {
+  .app {
+    grid-template: "toolbar" "stage" "bar" "timeline" "inspector" / minmax(0, 1fr);
+    align-content: start;
+    height: auto;
+    min-height: 100dvh;
+  }
+
+  .bar { padding-top: 6px; }
+}
+
+@media (width < 600px) {
+  :root { --head-width: 148px; }
+  .tracks > li > button { left: -5px; }
+}

@@ -4,11 +4,11 @@ import ./effect { Effect, Emitter, Importance, Limit, Source }
 import ./presets { Preset, ramps }
 import ./spray { Palette, Speeds }
 
-pub table Sample | label: Str {
-  victory        | "Level cleared"
-  finale         | "Fireworks finale"
-  sweetheart     | "Sweetheart bonus"
-  blank          | "Blank effect"
+pub table Sample | label: Str         | limit: Limit {
+  victory        | "Level cleared"    | 500
+  finale         | "Fireworks finale" | 350
+  sweetheart     | "Sweetheart bonus" | 200
+  blank          | "Blank effect"     | 300
 }
 
 pub fn Sample.effect(self) -> Effect {
@@ -21,8 +21,8 @@ pub fn Sample.effect(self) -> Effect {
       Emitter { ..placed(:twinkles, 0), clip: Clip.steady(20, 240, 120) },
     ]
     :finale => [
-      rockets("Big finish", :gold, 5, ramps([(150, 20), (180, 6)])),
-      rockets("Blue volley", :ice, 3, ramps([(60, 3), (130, 6), (170, 3)])),
+      rockets("Big finish", :gold, 5, ramps([(150, 26), (180, 8)])),
+      rockets("Blue volley", :ice, 3, ramps([(60, 4), (130, 8), (170, 4)])),
       rockets("Opening shots", :rose, 2, ramps([(0, 3), (160, 4)])),
       Emitter { ..placed(:twinkles, 0), clip: Clip.steady(0, 260, 40) },
     ]
@@ -38,11 +38,7 @@ pub fn Sample.effect(self) -> Effect {
   numbered = List.filled_by(emitters.size, id => Emitter { ..emitters[id], id })
 
   // allow(slow-guard): An effect has only a few ids to check.
-  Effect { name: @label, seconds: 5, limit: @limit(), emitters: numbered }
-}
-
-fn Sample.limit(self) -> Limit {
-  if self == :sweetheart { 200 } else { 500 }
+  Effect { name: @label, seconds: 5, limit: @limit, emitters: numbered }
 }
 
 fn placed(preset: Preset, start: Int) -> Emitter {

@@ -7,12 +7,14 @@ import ../rules/export { Export }
 import ./editor
 import ./playhead
 import ./preview
+import ./selection
 
 // The largest effect is far smaller than this, so a file that's larger isn't worth reading.
 const max_file_size = 1_000_000
 
 pub fn open(opened: Effect) {
   editor.change(effect => effect = copy opened)
+  selection.clear()
   playhead.start_over()
   toasts.show("Opened “{opened.name}”. Undo brings back what was here.")
 }

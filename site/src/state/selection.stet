@@ -17,6 +17,11 @@ pub fn choose(emitter_id: EmitterId, key: Int? = none) {
   @chosen_key = key
 }
 
+pub fn clear() {
+  @chosen = none
+  @chosen_key = none
+}
+
 // Changes the selected emitter in the draft.
 pub fn adjust(make_change: fn(edit Emitter)) {
   wanted = @id else return

@@ -44,3 +44,8 @@ dd { margin: 0; font-weight: 700; font-variant-numeric: tabular-nums; }
 .swatch.original { border-top: 1.5px solid #cfc9ee; background: rgb(177 140 255 / 0.25); }
 .swatch.lighter { background: linear-gradient(#ff6fae 50%, #ffc83d 0); }
 .swatch.crowded { background: rgb(255 92 112 / 0.3); }
+
+@media (width < 600px) {
+  .figures { padding: 0 8px; font-size: 12px; }
+  .swatch { display: none; }
+}

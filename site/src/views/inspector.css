@@ -10,3 +10,7 @@
 .importance [aria-pressed=true] { background: var(--hue); color: var(--well); font-weight: 700; }
 
 .contents > :global([role=tabpanel]) { padding: 0; }
+
+@media (width < 900px) {
+  .inspector { min-height: 32rem; border-left: 0; }
+}

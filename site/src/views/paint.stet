@@ -25,9 +25,9 @@ fn go_to(pen: Pen, sprite: Sprite) {
 
 fn draw_ghost(pen: Pen, ghost: Sprite) {
   go_to(pen, ghost)
-  pen.global_alpha = 0.55 * ghost.opacity
+  pen.global_alpha = 0.7 * ghost.opacity
   pen.stroke_style = "white"
-  pen.line_width = 0.8
+  pen.line_width = 1.0
   circle(pen, max(0.4 * ghost.look.size, 1.5))
   pen.stroke()
 }

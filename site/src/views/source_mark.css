@@ -2,7 +2,8 @@
 
 /* The outline would get in the way of comparing the phones, so it only shows when it's wanted. */
 svg { width: 100%; height: 100%; opacity: 0; transition: opacity 0.15s; }
-.source-mark:is(:hover, :focus-within) svg, .app:has(#source-settings) svg { opacity: 1; }
+.source-mark:is(:hover, :focus-within) svg,
+html:has(:global(#source-settings)) svg { opacity: 1; }
 rect, path { fill: none; stroke: white; stroke-width: 1.2; stroke-dasharray: 4 3; }
 path { fill: rgb(255 255 255 / 0.12); }
 

@@ -64,3 +64,21 @@ h2 { margin: 0; font-size: 1.05rem; }
 @container (width < 410px) {
   .ghosts span { display: none; }
 }
+
+@media (width < 900px) {
+  .stage { container-type: inline-size; gap: 8px; height: auto; padding: 4px 0 8px; }
+  figure { width: calc(50cqw - 10px); }
+}
+
+@media (width < 900px) and (height > 600px) {
+  .stage { position: sticky; top: 0; z-index: 4; }
+}
+
+@media (width < 600px) {
+  figcaption { gap: 5px; padding: 0 2px; }
+  h2, .alive { font-size: 13px; }
+  .badge { display: none; }
+  .over .alive strong { color: var(--over); }
+  .phone { padding: 3px; border-radius: 16px; }
+  .phone::before { display: none; }
+}

@@ -1,4 +1,16 @@
-.timeline { overflow: hidden auto; background: var(--panel); user-select: none; }
+.timeline {
+  max-height: 46dvh;
+  overflow: hidden auto;
+  background: var(--panel);
+  user-select: none;
+}
+
+.timeline.sized { height: var(--height); max-height: 100%; }
+
+.splitter { border-top: 1px solid var(--rule); background: var(--panel); cursor: row-resize; touch-action: none; }
+.splitter::after { content: ""; display: block; width: 36px; height: 3px; margin: 2px auto 0; border-radius: 2px; background: #453f6b; }
+.splitter:is(:hover, :focus-visible, .dragging)::after { background: var(--primary); }
+
 .sheet { position: relative; min-height: 100%; }
 
 /* The graph stays in sight while the tracks scroll under it. */
@@ -45,4 +57,14 @@ h2 { margin: 0; padding: 0 12px; font-size: 1rem; line-height: 32px; }
   height: 14px;
   background: white;
   clip-path: polygon(0 0, 100% 0, 100% 60%, 50% 100%, 0 60%);
+}
+
+@media (width < 900px) {
+  .timeline, .timeline.sized { height: auto; max-height: none; isolation: isolate; }
+  .splitter { display: none; }
+}
+
+@media (width < 600px) {
+  h2 { padding: 0 8px; font-size: 12px; }
+  .ruler span { padding-left: 2px; overflow: hidden; }
 }

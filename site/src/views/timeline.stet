@@ -1,4 +1,6 @@
 // The timeline. Every row has a head on the left and a lane on the right, and the lanes line up.
+import page
+import extra/panes/divider { Divider }
 import ../rules/clip { frames_per_second }
 import ../state/playhead
 import ../state/preview
@@ -6,8 +8,36 @@ import ./chart { percent }
 import ./graph { Figures, Graph }
 import ./tracks { Tracks }
 
+const least_height = 136
+const most_height = 520
+
 pub view Timeline() {
-  <section class="timeline" aria-label="Timeline">
+  // It's as tall as its tracks, until the divider is moved.
+  var height: Int? = none
+  var height_at_grab = 0
+
+  fn grab() {
+    box = page.rect(".timeline") else return
+    @height_at_grab = box.height.to_int_clamped(least_height, most_height)
+  }
+
+  <Divider
+    class="splitter"
+    label="Timeline height"
+    is_stacked
+    size={most_height - (@height else least_height)}
+    least={0}
+    most={most_height - least_height}
+    on.grab={grab()}
+    on.move={@height = (@height_at_grab - value).clamp(least_height, most_height)}
+    on.release={}
+  />
+  <section
+    class="timeline"
+    aria-label="Timeline"
+    class.sized={@height is not none}
+    style.--height="{@height else 0}px"
+  >
     <div class="sheet">
       <div class="overview timeline-row">
         <div class="summary"><h2>"Particles alive"</h2><Figures/></div>

@@ -16,3 +16,19 @@ select { width: auto; }
 
 .title { flex: 1; min-width: 5rem; max-width: 16rem; margin: 0 auto; text-align: center; text-overflow: ellipsis; }
 .title:not(:hover, :focus) { border-color: transparent; background: none; }
+
+@media (width < 1080px) {
+  .word { display: none; }
+}
+
+@media (width < 900px) {
+  .toolbar { flex-wrap: wrap; }
+}
+
+@media (width < 600px) {
+  .toolbar { gap: 2px; justify-content: space-between; padding-inline: 8px; }
+  h1 { flex: 0 0 52%; order: -2; margin: 0; font-size: 1rem; }
+  .title { order: -1; flex: 0 0 46%; text-align: right; }
+  .file-buttons { gap: 0; }
+  .file-buttons > :global(.ghost) { padding-inline: 7px; }
+}

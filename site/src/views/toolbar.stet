@@ -83,13 +83,19 @@ view FileButtons() {
     <uploads.FileButton
       class="ghost"
       aria-label="Open"
+      data-tip="Open a saved effect"
       accept=".json"
       multiple={false}
       on.files={for file in value { files.open_file(file) }}
     >
       <Icon name={icons.folder_open}/><span class="word">"Open"</span>
     </uploads.FileButton>
-    <button class="ghost" aria-label="Save" on.click={files.download_effect()}>
+    <button
+      class="ghost"
+      aria-label="Save"
+      data-tip="Download this effect, to open later"
+      on.click={files.download_effect()}
+    >
       <Icon name={icons.save}/><span class="word">"Save"</span>
     </button>
     <button class="primary" on.click={@is_exporting = true}>"Export"</button>

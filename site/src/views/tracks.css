@@ -19,3 +19,8 @@ small { display: flex; gap: 8px; align-items: center; color: var(--muted-foregro
 .pips { display: flex; gap: 2px; align-items: center; }
 .pips i { width: 6px; height: 6px; border-radius: 50%; background: #453f6b; }
 .pips .lit { background: var(--hue); }
+
+@media (width < 600px) {
+  .head { padding: 0 12px 0 14px; font-size: 12px; }
+  .pips { display: none; }
+}
