@@ -1,5 +1,7 @@
 import test_tabs { BrowserTab, css, open_blank_tab, open_tab, wait }
 import ./pages { alive, drizzle_and_blast, enter, open_effect, saved_effect }
+import ./rules/effect { Effect }
+import ./rules/helpers { effect_of, plain_burst, plain_emitter }
 
 with test_tabs
 
@@ -89,4 +91,13 @@ test "a damaged save gives a sample, and says so" {
   tab.store(:local, "effect", `{"name":"Cut of`)
   tab.visit("/")
   expect tab.is_visible("Your saved effect couldn't be read, so this is a sample.")
+}
+
+test "the largest effect can be edited, and its lighter version still fits" {
+  set_time_limit(120s)
+  rockets = plain_emitter(0, rate: 1000, life: 60, bursts: [plain_burst(29, 240)])
+  tab = open_effect(Effect { ..effect_of([rockets]), seconds: 10 })
+  expect alive(tab) == ["29,000", "100"]
+  enter(tab, "Particle limit", "5000")
+  expect alive(tab) == ["29,000", "5,000"]
 }

@@ -11,11 +11,12 @@ pub type Version { pub readonly swarm: Frozen<Swarm>, pub readonly is_kept: List
     if lost_its_parent(particle, @is_kept) { not @is_kept[id] }
   }
 
-pub fn Version.whole(swarm: Swarm) -> Version {
+pub fn Version.whole(take swarm: Swarm) -> Version {
   claim identical(result.swarm.particles, swarm.particles)
-  claim every is_kept in result.is_kept { is_kept }
+  claim not result.is_kept.has(false)
 
-  Version { swarm: Frozen.of(swarm), is_kept: List.filled(swarm.particles.size, true) }
+  is_kept = List.filled(swarm.particles.size, true)
+  Version { swarm: Frozen.of(swarm), is_kept }
 }
 
 pub fn Version.thinned(self, limit: Limit) -> Version {

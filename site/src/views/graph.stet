@@ -31,23 +31,7 @@ pub view Graph() {
   live top = max(preview.original_census.peak() * 23 / 20, 10)
 
   <div id="graph">
-    <svg
-      viewBox="0 0 {preview.length} {@top}"
-      preserveAspectRatio="none"
-      role="img"
-      aria-label="Particles alive on each frame"
-    >
-      for span in preview.original_census.spans_over(preview.limit) key span.start {
-        <rect class="crowded" x={span.start} width={span.end - span.start} height={@top}/>
-      }
-      <g class="original">
-        <Bands bands={chart.bands(preview.original_census, editor.current.emitters)}/>
-      </g>
-      <g class="lighter">
-        <Bands bands={chart.bands(preview.lighter_census, editor.current.emitters)}/>
-      </g>
-      <polyline points={chart.line(preview.original_census.alive)}/>
-    </svg>
+    <Mountains top={@top}/>
     <div class="limit-line" style.bottom="{percent(min(preview.limit, @top), @top)}%">
       <Handle
         class="limit-tag"
@@ -64,6 +48,27 @@ pub view Graph() {
     <Dot counts={preview.original_census.alive} top={@top}/>
     <Dot counts={preview.lighter_census.alive} top={@top}/>
   </div>
+}
+
+// This is a view of its own so that it isn't drawn again each time the playhead moves.
+view Mountains(top: Int) {
+  <svg
+    viewBox="0 0 {preview.length} {top}"
+    preserveAspectRatio="none"
+    role="img"
+    aria-label="Particles alive on each frame"
+  >
+    for span in preview.original_census.spans_over(preview.limit) key span.start {
+      <rect class="crowded" x={span.start} width={span.end - span.start} height={top}/>
+    }
+    <g class="original">
+      <Bands bands={chart.bands(preview.original_census, editor.current.emitters)}/>
+    </g>
+    <g class="lighter">
+      <Bands bands={chart.bands(preview.lighter_census, editor.current.emitters)}/>
+    </g>
+    <polyline points={chart.line(preview.original_census.alive)}/>
+  </svg>
 }
 
 view Bands(bands: List<Band>) {
