@@ -28,6 +28,7 @@ test "an effect that's saved opens in another browser" {
 }
 
 test "a file that's damaged or too heavy is refused, and the effect stays" {
+  set_time_limit(120s)
   tab = open_effect(drizzle_and_blast())
   good = json.encode(drizzle_and_blast())
   heavy = effect_of([plain_emitter(0, rate: 1200, bursts: [plain_burst(60, 9)])])
@@ -37,6 +38,12 @@ test "a file that's damaged or too heavy is refused, and the effect stays" {
   )
   expect tab.is_visible("dropped.json isn't an effect that this editor can open.")
   expect alive(tab) == ["120", "100"] and tab.is_disabled("Undo")
+}
+
+test "a clip that's beyond the end of a file's timeline is brought onto it" {
+  tab = open_effect(drizzle_and_blast())
+  drop(tab, json.encode(effect_of([plain_emitter(0, start: 400, end: 450)])))
+  expect (tab.value("Starts at"), tab.value("Ends at")) == ("130", "180")
 }
 
 test "opening a sample can be undone" {

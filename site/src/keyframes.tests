@@ -45,3 +45,12 @@ test "a keyframe that's trimmed away is hidden, and comes back" {
   tab.press_in("Start of Drizzle", "left")
   expect tab.is_visible("Keyframe 1 of Drizzle")
 }
+
+test "the keyframe that the arrow keys move is the one that Delete removes" {
+  tab = open_effect(drizzle_and_blast())
+  tab.focus("Keyframe 1 of Drizzle")
+  tab.press("k")
+  tab.press("right")
+  tab.press("delete")
+  expect drizzle_keys(tab) == [(64, 60)]
+}

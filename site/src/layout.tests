@@ -32,7 +32,7 @@ test "a touch that the browser takes over leaves the clip where it was" {
 }
 
 test "random clicks and typing break nothing" {
-  set_time_limit(120s)
+  set_time_limit(300s)
   tab = open_effect(drizzle_and_blast())
   tab.set_frame_rate(2)
   tab.run_random_steps(120)

@@ -13,7 +13,13 @@ import ./selection
 const max_file_size = 1_000_000
 
 pub fn open(opened: Effect) {
-  editor.change(effect => effect = copy opened)
+  editor.change(effect => {
+    effect = copy opened
+
+    // A file that was written by hand may have a clip beyond the end, where nobody could reach it.
+    effect.set_seconds(opened.seconds)
+  })
+
   selection.clear()
   playhead.start_over()
   toasts.show("Opened “{opened.name}”. Undo brings back what was here.")

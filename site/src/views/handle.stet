@@ -70,6 +70,7 @@ fn nudge(grip: Grip, event: KeyEvent) {
 
   event.prevent_default()
   event.stop_propagation()
+  select(grip)
   editor.change(effect => pull(edit effect, grip, right, up))
 }
 
