@@ -7,6 +7,14 @@ fn span(tab: BrowserTab, name: Str) -> List<Text> {
   ["Start", "End"].map(side => tab.attribute("{side} of {name}", "aria-valuenow") else "")
 }
 
+// The frames that an element's two sides line up with.
+fn drawn_frames(tab: BrowserTab, target: Str) -> (F64, F64) {
+  (graph, box) = (tab.bounding_box(css("#graph")), tab.bounding_box(target))
+  frame_width = graph.width / 180.0
+  left = (box.x - graph.x) / frame_width
+  (left.round(), (left + box.width / frame_width).round())
+}
+
 test "each track says how important its emitter is, how much is kept, and when it's thinned" {
   tab = open_effect(drizzle_and_blast())
   expect tab.texts(css(".track strong")) == ["Drizzle", "Blast"]
@@ -15,9 +23,7 @@ test "each track says how important its emitter is, how much is kept, and when i
   expect tab.count(css("#track-1 .thinned")) == 0
 
   // The missing particles would have been alive from frame 45 until frame 109.
-  (graph, mark) = (tab.bounding_box(css("#graph")), tab.bounding_box(css("#track-0 .thinned")))
-  expect ((mark.x - graph.x) / graph.width * 180.0).round() == 45.0
-  expect (mark.width / graph.width * 180.0).round() == 64.0
+  expect drawn_frames(tab, css("#track-0 .thinned")) == (45.0, 109.0)
 }
 
 test "dragging a clip out of the crowd leaves nothing to thin, and is one step to undo" {
@@ -25,6 +31,7 @@ test "dragging a clip out of the crowd leaves nothing to thin, and is one step t
   pull(tab, "Blast clip", 80)
   expect span(tab, "Blast") == ["140", "145"] and alive(tab) == ["20", "20"]
   tab.pointer_up()
+  expect drawn_frames(tab, "Blast clip") == (140.0, 145.0)
   expect tab.texts(css(".track .kept")) == ["100% kept", "100% kept"]
   expect saved_effect(tab).emitters[1].clip.start == 140
   tab.click("Undo")

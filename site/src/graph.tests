@@ -1,5 +1,5 @@
 import test_tabs { BrowserTab, css }
-import ./pages { alive, drizzle_and_blast, enter, open_effect }
+import ./pages { alive, drizzle_and_blast, enter, open_effect, place_in }
 import ./rules/helpers { effect_of }
 
 with test_tabs
@@ -41,6 +41,18 @@ test "the graph stacks the drizzle on the more important blast, in both versions
   expect heights(tab, "g.original polygon:last-child", 70) == ["120", "100"]
   expect heights(tab, "g.lighter polygon:last-child", 70) == ["100", "100"]
   expect heights(tab, "g.lighter polygon:last-child", 30) == ["20", "0"]
+}
+
+test "the playhead, the limit and both versions' dots are where the counts say" {
+  tab = open_effect(drizzle_and_blast())
+  graph = css("#graph")
+  expect tab.attribute(css("#graph svg"), "viewBox") == "0 0 180 138"
+  expect place_in(tab, graph, css(".playhead"), 180, 138).0 == 64.0
+  expect place_in(tab, graph, css(".dot:nth-last-child(2)"), 180, 138) == (64.0, 120.0)
+  expect place_in(tab, graph, css(".dot:last-child"), 180, 138) == (64.0, 100.0)
+
+  // The line has a thickness, which is about one particle's worth.
+  expect place_in(tab, graph, css(".limit-line"), 180, 138).1.is_near(100.0, 1.0)
 }
 
 test "dragging on the graph scrubs both ways, and stops at the ends" {

@@ -1,5 +1,5 @@
 import test_tabs { BrowserTab, css }
-import ./pages { alive, drizzle_and_blast, enter, open_effect, pull, saved_effect }
+import ./pages { alive, drizzle_and_blast, enter, open_effect, place_in, pull, saved_effect }
 
 with test_tabs
 
@@ -16,6 +16,11 @@ test "a double click adds a keyframe, and dragging it down ramps the rate" {
   expect drizzle_keys(tab) == [(0, 60), (40, 0)]
   expect tab.attribute(css("#track-0 polyline"), "points") == "0,60 40,0 120,0"
   expect alive(tab) == ["100", "100"]
+
+  // The lane leaves a quarter more room than its highest rate needs.
+  expect tab.attribute(css("#track-0 .clip svg"), "viewBox") == "0 0 120 75"
+  expect place_in(tab, css("#track-0 .keys"), "Keyframe 1 of Drizzle", 180, 75) == (0.0, 60.0)
+  expect place_in(tab, css("#track-0 .keys"), "Keyframe 2 of Drizzle", 180, 75) == (40.0, 0.0)
 }
 
 test "sliding a keyframe along with an unsteady hand leaves its rate alone" {

@@ -50,3 +50,12 @@ pub fn pull(tab: BrowserTab, handle: Str, frames: Int, pixels_up: F64 = 0.0) {
   tab.pointer_down()
   tab.point_at(css("main"), x + graph.width * F64(frames) / 180.0, y - pixels_up)
 }
+
+// Where the middle of an element is within another, whose width stands for `across` and whose
+// height stands for `up`.
+pub fn place_in(tab: BrowserTab, area: Str, target: Str, across: Int, up: Int) -> (F64, F64) {
+  (outer, inner) = (tab.bounding_box(area), tab.bounding_box(target))
+  x = (inner.x + inner.width / 2.0 - outer.x) / outer.width
+  y = 1.0 - (inner.y + inner.height / 2.0 - outer.y) / outer.height
+  ((x * F64(across)).round(), (y * F64(up)).round())
+}

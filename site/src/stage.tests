@@ -1,4 +1,4 @@
-import test_tabs { BrowserTab, css }
+import test_tabs { BrowserTab, TestColor, css }
 import ./pages { alive, enter, open_effect, saved_effect }
 import ./rules/effect { Effect, Emitter, Importance, Source }
 import ./rules/helpers { effect_of, plain_emitter }
@@ -18,20 +18,28 @@ fn two_drifters() -> Effect {
   Effect { ..effect_of([drifter(0, 100, 1), drifter(1, 400, 2)]), limit: 1 }
 }
 
-// Whether anything is painted on a phone at this pixel of the game's screen.
-fn is_painted(tab: BrowserTab, phone: Str, x: F64, y: F64) -> Bool {
+// The color on a phone at this pixel of the game's screen.
+fn color(tab: BrowserTab, phone: Str, x: F64, y: F64) -> TestColor {
   canvas = css("#{phone} canvas")
   scale = tab.bounding_box(canvas).width / 640.0
-  tab.color_at(canvas, x * scale, y * scale).a > 0
+  tab.color_at(canvas, x * scale, y * scale)
 }
 
+fn is_painted(tab: BrowserTab, phone: Str, x: F64, y: F64) -> Bool { color(tab, phone, x, y).a > 0 }
+
 test "the survivor is painted in the same place on both phones, and leaves no trail" {
+  set_time_limit(120s)
   tab = open_effect(two_drifters())
   enter(tab, "Frame", "60")
   expect [100.0, 160.0, 400.0, 460.0].map(x => is_painted(tab, "original", x, 100.0))
     == [false, true, false, true]
   expect [100.0, 160.0, 400.0, 460.0].map(x => is_painted(tab, "lighter", x, 100.0))
     == [false, false, false, true]
+
+  // This row crosses both of the survivor's edges, so it would show a difference of one frame.
+  for x in 430..490 {
+    expect color(tab, "lighter", F64(x), 100.0) == color(tab, "original", F64(x), 100.0)
+  }
 }
 
 test "a removed particle can be outlined, and still isn't counted" {
