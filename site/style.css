@@ -69,7 +69,15 @@ body { background: var(--well); }
 /* extra/sortable draws each track as a card with a grip. Here it's a plain row under its grip. */
 .tracks { gap: 0; }
 .tracks > li { position: relative; display: block; padding: 0; border: 0; border-radius: 0; }
-.tracks > li > button { position: absolute; top: 4px; left: 0; z-index: 1; width: 26px; min-width: 0; }
+
+.tracks > li > button {
+  position: absolute;
+  top: 4px;
+  left: 0;
+  z-index: 1;
+  width: 26px;
+  min-width: 0;
+}
 
 /* The arrows of a number field would take up most of its room. */
 input[type=number] { appearance: textfield; font-variant-numeric: tabular-nums; }
@@ -91,7 +99,8 @@ input::-webkit-inner-spin-button { display: none; }
 .settings h3 { margin: 10px 0 0; font-size: 1rem; }
 .hint { margin: 0; color: var(--muted-foreground); font-size: 12px; line-height: 1.4; }
 
-/* On a narrow screen the page scrolls, and the phones stay in sight above whatever is being edited. */
+/* On a narrow screen the page scrolls, and the phones stay in sight above whatever is being edited.
+   */
 @media (width < 900px) {
   .app {
     grid-template: "toolbar" "stage" "bar" "timeline" "inspector" / minmax(0, 1fr);

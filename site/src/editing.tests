@@ -33,6 +33,14 @@ test "a limit that's out of range stops at the end, and one that's blank is igno
   expect saved_effect(tab).limit == 0
 }
 
+test "the slider shows the limit again once the peak has grown past it" {
+  tab = open_effect(Effect { ..drizzle_and_blast(), limit: 150 })
+  tab.click("Mute Blast")
+  expect tab.value("Particle limit slider") == "100" and tab.value("Particle limit") == "150"
+  tab.click("Unmute Blast")
+  expect tab.value("Particle limit slider") == "150"
+}
+
 test "a whole drag of a slider is one step to undo" {
   tab = open_effect(drizzle_and_blast())
   expect tab.is_disabled("Undo")

@@ -86,10 +86,8 @@ fn follow_another_tab() {
 action say_too_many() {
   skip if running
 
-  toasts.show(
-    "That would make over {max_particles.with_commas()} particles in all, which is more than the editor can take.",
-    kind: :warning,
-  )
+  most = max_particles.with_commas()
+  toasts.show("That would make over {most} particles, which is too many to edit.", kind: :warning)
   await sleep(5s)
 }
 

@@ -17,7 +17,8 @@ pub view BurstsPanel(bursts: List<Burst>) {
     if bursts.is_empty() {
       "These particles just fade away. Each could die into a smaller burst instead."
     } else {
-      "Each particle leads to {family_size(bursts) - 1} more. If it's thinned out, they all go with it."
+      "Each particle leads to {family_size(bursts) - 1} more. "
+      "If it's thinned out, they all go with it."
     }
   </p>
   for position, burst in bursts key position { <BurstSettings burst={burst} position={position}/> }

@@ -36,14 +36,14 @@ pub view ExportDialog(on.close) {
   <dialog.Dialog class="export" aria-label="Export the lighter version" on.close={on.close()}>
     <h2>"Export the lighter version"</h2>
     <p id="export-summary">
-      "It keeps {@tally.kept.with_commas()} of {@tally.total().with_commas()} particles, and peaks at "
-      "{preview.lighter_census.peak().with_commas()} alive where the original has "
+      "It keeps {@tally.kept.with_commas()} of {@tally.total().with_commas()} particles, "
+      "and peaks at {preview.lighter_census.peak().with_commas()} alive where the original has "
       "{preview.original_census.peak().with_commas()}."
     </p>
     <Report/>
     <p class="hint">
-      "The file lists each particle's birth, death and flight, for a game to play. To go on editing "
-      "elsewhere, use Save instead."
+      "The file lists each particle's birth, death and flight, for a game to play. "
+      "To go on editing elsewhere, use Save instead."
     </p>
     <footer>
       <button on.click={on.close()}>"Close"</button>

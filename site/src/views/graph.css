@@ -37,7 +37,15 @@ g.lighter polygon { stroke: var(--well); stroke-width: 0.5; }
 
 .figures { display: grid; align-content: center; gap: 3px; margin: 0; padding: 0 12px; }
 .figures > div { display: flex; gap: 6px; align-items: center; justify-content: space-between; }
-dt { display: flex; gap: 7px; align-items: center; color: var(--muted-foreground); font-weight: normal; }
+
+dt {
+  display: flex;
+  gap: 7px;
+  align-items: center;
+  color: var(--muted-foreground);
+  font-weight: normal;
+}
+
 dd { margin: 0; font-weight: 700; font-variant-numeric: tabular-nums; }
 
 .swatch { width: 14px; height: 10px; border-radius: 2px; }
@@ -48,4 +56,5 @@ dd { margin: 0; font-weight: 700; font-variant-numeric: tabular-nums; }
 @media (width < 600px) {
   .figures { padding: 0 8px; font-size: 12px; }
   .swatch { display: none; }
+  .limit-tag { padding: 0 5px; font-size: 10px; }
 }

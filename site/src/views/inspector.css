@@ -1,8 +1,24 @@
-.inspector { overflow: hidden auto; padding: 12px; border-left: 1px solid var(--rule); background: var(--panel); }
+.inspector {
+  overflow: hidden auto;
+  padding: 12px;
+  border-left: 1px solid var(--rule);
+  background: var(--panel);
+}
+
 .contents { display: grid; grid-template-columns: minmax(0, 1fr); gap: 10px; }
 
 .heading { display: flex; gap: 2px; align-items: center; }
-.heading::before { content: ""; flex: none; width: 5px; height: 26px; margin-right: 6px; border-radius: 3px; background: var(--hue); }
+
+.heading::before {
+  content: "";
+  flex: none;
+  width: 5px;
+  height: 26px;
+  margin-right: 6px;
+  border-radius: 3px;
+  background: var(--hue);
+}
+
 .heading input { flex: 1; min-width: 0; font-size: 1.05rem; font-weight: 700; }
 
 .importance { display: flex; align-items: center; justify-content: space-between; }

@@ -13,7 +13,15 @@
 .clip:active { cursor: grabbing; }
 
 /* The drawing is flipped, so that its rates grow upward. */
-svg { display: block; width: 100%; height: 100%; overflow: visible; scale: 1 -1; pointer-events: none; }
+svg {
+  display: block;
+  width: 100%;
+  height: 100%;
+  overflow: visible;
+  scale: 1 -1;
+  pointer-events: none;
+}
+
 polygon { fill: var(--hue); opacity: 0.3; }
 polyline { fill: none; stroke: var(--hue); stroke-width: 1.5; vector-effect: non-scaling-stroke; }
 

@@ -41,7 +41,8 @@ pub view SourcePanel(source: Source) {
     on.adjust={adjust(it => it.height = value)}
   />
   <p id="source-settings" class="hint">
-    "Particles start in this box, on a screen of 640 by 360 pixels. You can drag its pin on the original phone."
+    "Particles start in this box, on a screen of 640 by 360 pixels. "
+    "You can drag its pin on the original phone."
   </p>
   <Setting
     label="Direction"

@@ -7,8 +7,23 @@
 
 .timeline.sized { height: var(--height); max-height: 100%; }
 
-.splitter { border-top: 1px solid var(--rule); background: var(--panel); cursor: row-resize; touch-action: none; }
-.splitter::after { content: ""; display: block; width: 36px; height: 3px; margin: 2px auto 0; border-radius: 2px; background: #453f6b; }
+.splitter {
+  border-top: 1px solid var(--rule);
+  background: var(--panel);
+  cursor: row-resize;
+  touch-action: none;
+}
+
+.splitter::after {
+  content: "";
+  display: block;
+  width: 36px;
+  height: 3px;
+  margin: 2px auto 0;
+  border-radius: 2px;
+  background: #453f6b;
+}
+
 .splitter:is(:hover, :focus-visible, .dragging)::after { background: var(--primary); }
 
 .sheet { position: relative; min-height: 100%; }
@@ -33,7 +48,8 @@ h2 { margin: 0; padding: 0 12px; font-size: 1rem; line-height: 32px; }
   flex: 1;
   padding-left: 7px;
   border-left: 1px solid #57517d;
-  background: linear-gradient(90deg, transparent calc(100% - 1px), #3b365c 0) bottom / 16.667% 5px repeat-x;
+  background:
+    linear-gradient(90deg, transparent calc(100% - 1px), #3b365c 0) bottom / 16.667% 5px repeat-x;
   color: var(--muted-foreground);
   font-size: 11px;
   line-height: 20px;

@@ -10,10 +10,29 @@
 .silent :global(.lane) > :global(*) { opacity: 0.35; }
 
 .head { display: flex; align-items: center; min-width: 0; padding: 0 16px 0 24px; }
-.name { display: grid; grid-template-columns: minmax(0, 1fr); gap: 0; flex: 1; min-width: 0; padding: 2px 4px; line-height: 1.3; text-align: left; }
+
+.name {
+  display: grid;
+  grid-template-columns: minmax(0, 1fr);
+  gap: 0;
+  flex: 1;
+  min-width: 0;
+  padding: 2px 4px;
+  line-height: 1.3;
+  text-align: left;
+}
+
 .name, .name[aria-pressed=true] { background: none; }
 strong { overflow: hidden; text-overflow: ellipsis; white-space: nowrap; }
-small { display: flex; gap: 8px; align-items: center; color: var(--muted-foreground); white-space: nowrap; }
+
+small {
+  display: flex;
+  gap: 8px;
+  align-items: center;
+  color: var(--muted-foreground);
+  white-space: nowrap;
+}
+
 .cut { color: #ff8f9c; }
 
 .pips { display: flex; gap: 2px; align-items: center; }

@@ -5,10 +5,16 @@
 label { display: flex; gap: 6px; align-items: center; margin-left: 10px; font-weight: normal; }
 input { width: 3.6rem; text-align: right; }
 select { width: auto; }
-#time { width: 3.8rem; text-align: center; font-variant-numeric: tabular-nums; white-space: nowrap; }
+
+#time {
+  width: 3.8rem;
+  text-align: center;
+  font-variant-numeric: tabular-nums;
+  white-space: nowrap;
+}
 
 @media (width < 600px) {
   .transport { flex: 1; justify-content: space-between; }
   label { margin-left: 0; }
-  #time { display: none; }
+  label span, #time { display: none; }
 }

@@ -43,8 +43,9 @@ pub view Transport() {
       on.click={playhead.seek(preview.original_census.busiest_frame())}
     />
     <label>
-      "Frame"
+      <span aria-hidden="true">"Frame"</span>
       <input
+        aria-label="Frame"
         type="number"
         min="0"
         max={preview.length - 1}
