@@ -52,29 +52,37 @@ pub data Stroke {
   life: Few,
   importance: Importance,
   burst: Few?,
+  sprays: (Spray, Spray, Spray),
 }
 
 pub data Sketch { strokes: List<Stroke>, limit: Few }
+
+// Each generation looks and moves in its own way, but its life is kept short.
+fn short_lived(spray: Spray, life: Life) -> Spray {
+  Spray { ..spray, life: Lives { low: life, high: life } }
+}
 
 pub fn sketched(sketch: Sketch) -> Effect {
   var emitters = List<Emitter>()
   for id, stroke in sketch.strokes {
     if id == 4 { break }
-    var bursts = List<Burst>()
-    if stroke.burst is some(count) { bursts = [plain_burst(count, 4), plain_burst(2, count)] }
     (start, end) = (3 * stroke.start, 3 * stroke.start + stroke.frames)
-    life = 2 * stroke.life
-    emitters.push(
-      plain_emitter(
-        id,
-        start: start,
-        end: end,
-        rate: 30 * stroke.rate,
-        life: life,
-        importance: stroke.importance,
-        bursts: bursts,
-      )
+    var emitter = plain_emitter(
+      id,
+      start: start,
+      end: end,
+      rate: 30 * stroke.rate,
+      importance: stroke.importance,
     )
+    emitter.spray = short_lived(stroke.sprays.0, 2 * stroke.life)
+    if stroke.burst is some(count) {
+      emitter.bursts = [
+        Burst { count, spray: short_lived(stroke.sprays.1, 4) },
+        Burst { count: 2, spray: short_lived(stroke.sprays.2, count), keeps_color: false },
+      ]
+    }
+
+    emitters.push(emitter)
   }
 
   Effect { ..effect_of(emitters), limit: sketch.limit * sketch.limit }
