@@ -4,35 +4,65 @@ import ./clip { Birth, Frame }
 import ./dice { Dice }
 import ./effect { Burst, Effect, Emitter, family_size }
 import ./flight { Flight, Point, seconds_in }
+import ./recipe { comes_from, obeys }
 import ./spray { Spray }
 import ./swarm { Look, Particle, Swarm }
 
 // Emitters are baked from back to front, which is the order that their particles are drawn in.
 pub fn bake(effect: Effect) -> Swarm {
+  claim every particle in result.particles {
+    particle.born < effect.length()
+      and any emitter in effect.emitters { not emitter.is_muted and comes_from(particle, emitter) }
+  }
+
   var swarm = Swarm()
   for emitter in reverse effect.emitters {
     if emitter.is_muted { continue }
     for birth in emitter.clip.births() {
       if birth.frame >= effect.length() { break }
       dice = Dice(emitter.seed).branch(birth.number)
-      add_family(edit swarm, emitted(emitter, birth, dice), emitter.bursts, dice, effect.length())
+      add_family(edit swarm, emitted(emitter, birth, dice), emitter, dice, effect.length())
     }
   }
 
   swarm
 }
 
-fn add_family(edit swarm: Swarm, particle: Particle, bursts: [Burst], dice: Dice, length: Frame) {
+fn add_family(edit swarm: Swarm, particle: Particle, emitter: Emitter, dice: Dice, length: Frame) {
+  proved require particle.can_join(swarm.particles)
+  proved require comes_from(particle, emitter) and particle.born < length
+  spec first = old swarm.particles.size
+  claim swarm.particles.size > first and identical(swarm.particles[..first], old swarm.particles)
+  claim every member in swarm.particles[first..] {
+    comes_from(member, emitter) and member.born < length
+  }
+
   id = swarm.add(particle)
+  bursts = emitter.bursts[particle.generation..]
   if bursts.is_empty() or particle.dies >= length { return }
   for number in 0..bursts[0].count {
+    invariant swarm.particles.size > first
+      and identical(swarm.particles[..first], old swarm.particles)
+    invariant identical(swarm.particles[first], particle)
+    invariant every member in swarm.particles[first..] {
+      comes_from(member, emitter) and member.born < length
+    }
+
     own_dice = dice.branch(number)
-    child = spawned(particle, id, bursts, number, own_dice)
-    add_family(edit swarm, child, bursts[1..], own_dice, length)
+    add_family(
+      edit swarm,
+      spawned(particle, id, bursts, number, own_dice),
+      emitter,
+      own_dice,
+      length,
+    )
   }
 }
 
 fn emitted(emitter: Emitter, birth: Birth, own_dice: Dice) -> Particle {
+  claim result.parent is none and result.generation == 0 and result.born == birth.frame
+  claim comes_from(result, emitter)
+
   var dice = own_dice
   (source, spray) = (emitter.source, emitter.spray)
   x = F64(source.x) + dice.around(source.width)
@@ -43,6 +73,7 @@ fn emitted(emitter: Emitter, birth: Birth, own_dice: Dice) -> Particle {
     importance: emitter.importance,
     rank: rank_of(birth.number + emitter.seed, emitter.bursts),
     parent: none,
+    generation: 0,
     born: birth.frame,
     dies: birth.frame + dice.between(spray.life.low, spray.life.high),
     flight: launch(spray, Point { x, y }, angle, edit dice),
@@ -58,6 +89,9 @@ fn spawned(
   number: Int,
   own_dice: Dice,
 ) -> Particle {
+  proved require bursts.size > 0
+  claim result.parent == parent_id and result.follows(parent) and obeys(result, bursts[0].spray)
+
   var dice = own_dice
   burst = bursts[0]
   start = parent.flight.position(seconds_in(parent.dies - parent.born))
@@ -69,6 +103,7 @@ fn spawned(
     importance: parent.importance,
     rank: max(parent.rank, rank_of(number + parent.rank, bursts[1..])),
     parent: parent_id,
+    generation: parent.generation + 1,
     born: parent.dies,
     dies: parent.dies + dice.between(burst.spray.life.low, burst.spray.life.high),
     flight: launch(burst.spray, start, angle, edit dice),
