@@ -4,21 +4,34 @@ import ./clip { Birth, Frame }
 import ./dice { Dice }
 import ./effect { Burst, Effect, Emitter, family_size }
 import ./flight { Flight, Point, seconds_in }
-import ./recipe { comes_from, obeys }
+import ./recipe { children, comes_from, is_complete, obeys }
 import ./spray { Spray }
 import ./swarm { Look, Particle, Swarm }
 
 // Emitters are baked from back to front, which is the order that their particles are drawn in.
 pub fn bake(effect: Effect) -> Swarm {
-  claim every particle in result.particles {
-    particle.born < effect.length()
-      and any emitter in effect.emitters { not emitter.is_muted and comes_from(particle, emitter) }
+  claim every id in 0..result.particles.size {
+    any emitter in effect.emitters {
+      not emitter.is_muted and is_complete(result.particles, id, emitter, effect.length())
+    }
   }
 
   var swarm = Swarm()
   for emitter in reverse effect.emitters {
+    invariant every id in 0..swarm.particles.size {
+      any source in effect.emitters {
+        not source.is_muted and is_complete(swarm.particles, id, source, effect.length())
+      }
+    }
+
     if emitter.is_muted { continue }
     for birth in emitter.clip.births() {
+      invariant every id in 0..swarm.particles.size {
+        any source in effect.emitters {
+          not source.is_muted and is_complete(swarm.particles, id, source, effect.length())
+        }
+      }
+
       if birth.frame >= effect.length() { break }
       dice = Dice(emitter.seed).branch(birth.number)
       add_family(edit swarm, emitted(emitter, birth, dice), emitter, dice, effect.length())
@@ -31,31 +44,36 @@ pub fn bake(effect: Effect) -> Swarm {
 fn add_family(edit swarm: Swarm, particle: Particle, emitter: Emitter, dice: Dice, length: Frame) {
   proved require particle.can_join(swarm.particles)
   proved require comes_from(particle, emitter) and particle.born < length
-  spec first = old swarm.particles.size
-  claim swarm.particles.size > first and identical(swarm.particles[..first], old swarm.particles)
-  claim every member in swarm.particles[first..] {
-    comes_from(member, emitter) and member.born < length
+  spec before = old swarm.particles
+  claim swarm.particles.size > before.size and identical(swarm.particles[..before.size], before)
+  claim every id in before.size..swarm.particles.size {
+    is_complete(swarm.particles, id, emitter, length)
+  }
+
+  claim every other in 0..before.size {
+    children(swarm.particles, other)
+      == children(before, other) + Int(particle.parent is some(parent) and parent == other)
   }
 
   id = swarm.add(particle)
   bursts = emitter.bursts[particle.generation..]
+  prove children(before, id) == 0
   if bursts.is_empty() or particle.dies >= length { return }
   for number in 0..bursts[0].count {
-    invariant swarm.particles.size > first
-      and identical(swarm.particles[..first], old swarm.particles)
-    invariant identical(swarm.particles[first], particle)
-    invariant every member in swarm.particles[first..] {
-      comes_from(member, emitter) and member.born < length
+    invariant swarm.particles.size > id and identical(swarm.particles[..id], before)
+    invariant identical(swarm.particles[id], particle) and children(swarm.particles, id) == number
+    invariant every member in id + 1..swarm.particles.size {
+      is_complete(swarm.particles, member, emitter, length)
+    }
+
+    invariant every other in 0..id {
+      children(swarm.particles, other)
+        == children(before, other) + Int(particle.parent is some(parent) and parent == other)
     }
 
     own_dice = dice.branch(number)
-    add_family(
-      edit swarm,
-      spawned(particle, id, bursts, number, own_dice),
-      emitter,
-      own_dice,
-      length,
-    )
+    child = spawned(particle, id, bursts, number, own_dice)
+    add_family(edit swarm, child, emitter, own_dice, length)
   }
 }
 

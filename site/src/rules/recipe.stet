@@ -24,3 +24,23 @@ pub spec fn comes_from(particle: Particle, emitter: Emitter) -> Bool {
       if generation == 0 { emitter.spray } else { emitter.bursts[generation - 1].spray },
     )
 }
+
+// How many particles name this one as their parent.
+pub spec fn children(particles: [Particle], id: Int) -> Int {
+  particles.count(particle => particle.parent is some(parent) and parent == id)
+}
+
+// How many particles this one dies into. Nothing is born once the effect has ended.
+pub spec fn burst_size(particle: Particle, emitter: Emitter, length: Int) -> Int {
+  burst = emitter.bursts.get(particle.generation) else return 0
+  if particle.dies < length { burst.count } else { 0 }
+}
+
+// The particle is this emitter's, and the whole of its burst names it as their parent.
+pub spec fn is_complete(particles: [Particle], id: Int, emitter: Emitter, length: Int) -> Bool {
+  require 0 <= id < particles.size
+
+  comes_from(particles[id], emitter)
+    and particles[id].born < length
+    and children(particles, id) == burst_size(particles[id], emitter, length)
+}
