@@ -2,43 +2,87 @@
 import math { tau }
 import ./clip { Birth, Frame }
 import ./dice { Dice }
-import ./effect { Burst, Effect, Emitter, family_size }
+import ./effect { Burst, Effect, Emitter, family_size, ids_differ }
 import ./flight { Flight, Point, seconds_in }
-import ./recipe { children, comes_from, is_complete, obeys }
+import ./recipe { belongs, born_on, children, comes_from, due, founders, is_complete, obeys }
 import ./spray { Spray }
 import ./swarm { Look, Particle, Swarm }
 
 // Emitters are baked from back to front, which is the order that their particles are drawn in.
 pub fn bake(effect: Effect) -> Swarm {
-  claim every id in 0..result.particles.size {
-    any emitter in effect.emitters {
-      not emitter.is_muted and is_complete(result.particles, id, emitter, effect.length())
+  // Each particle obeys its settings, and is named as the parent of every particle in its burst.
+  claim every id in 0..result.particles.size { belongs(result.particles, id, effect) }
+
+  // The particles with no parent are just those that the clips send out, so no spawned one can
+  // pass for one of them.
+  claim every emitter in effect.emitters {
+    every frame: Int {
+      born_on(founders(result.particles), emitter.id, frame) == due(emitter, frame, effect.length())
     }
   }
 
+  proof ids_differ(effect)
+  length = effect.length()
   var swarm = Swarm()
-  for emitter in reverse effect.emitters {
-    invariant every id in 0..swarm.particles.size {
-      any source in effect.emitters {
-        not source.is_muted and is_complete(swarm.particles, id, source, effect.length())
+  for place, emitter in reverse effect.emitters {
+    invariant every id in 0..swarm.particles.size { belongs(swarm.particles, id, effect) }
+    invariant every other, source in effect.emitters {
+      every frame: Int {
+        born_on(founders(swarm.particles), source.id, frame)
+          == if other >= place { due(source, frame, length) } else { 0 }
       }
     }
 
-    if emitter.is_muted { continue }
-    for birth in emitter.clip.births() {
-      invariant every id in 0..swarm.particles.size {
-        any source in effect.emitters {
-          not source.is_muted and is_complete(swarm.particles, id, source, effect.length())
-        }
-      }
-
-      if birth.frame >= effect.length() { break }
-      dice = Dice(emitter.seed).branch(birth.number)
-      add_family(edit swarm, emitted(emitter, birth, dice), emitter, dice, effect.length())
-    }
+    if not emitter.is_muted { add_emitter(edit swarm, emitter, length) }
   }
 
   swarm
+}
+
+fn add_emitter(edit swarm: Swarm, emitter: Emitter, length: Frame) {
+  proved require not emitter.is_muted
+  spec before = old swarm.particles
+  claim adds_families(before, swarm.particles, emitter, length)
+  claim every source: Int {
+    every frame: Int {
+      born_on(founders(swarm.particles), source, frame)
+        == born_on(founders(before), source, frame)
+          + if source == emitter.id { due(emitter, frame, length) } else { 0 }
+    }
+  }
+
+  births = emitter.clip.births()
+  for done, birth in births {
+    invariant adds_families(before, swarm.particles, emitter, length)
+    invariant every source: Int {
+      every frame: Int {
+        born_on(founders(swarm.particles), source, frame)
+          == born_on(founders(before), source, frame)
+            + if source == emitter.id and frame < length {
+              births[..done].count(it => it.frame == frame)
+            } else {
+              0
+            }
+      }
+    }
+
+    if birth.frame >= length { continue }
+    dice = Dice(emitter.seed).branch(birth.number)
+    add_family(edit swarm, emitted(emitter, birth, dice), emitter, dice, length)
+  }
+}
+
+// The earlier particles are as they were, and the new ones are whole families of this emitter's.
+spec fn adds_families(
+  before: [Particle],
+  after: [Particle],
+  emitter: Emitter,
+  length: Int,
+) -> Bool {
+  before.size <= after.size
+    and identical(after[..before.size], before)
+    and every id in 0..before.size { children(after, id) == children(before, id) }
+    and every id in before.size..after.size { is_complete(after, id, emitter, length) }
 }
 
 fn add_family(edit swarm: Swarm, particle: Particle, emitter: Emitter, dice: Dice, length: Frame) {
@@ -55,6 +99,8 @@ fn add_family(edit swarm: Swarm, particle: Particle, emitter: Emitter, dice: Dic
       == children(before, other) + Int(particle.parent is some(parent) and parent == other)
   }
 
+  claim identical(founders(swarm.particles), founders(before) + founders([particle]))
+
   id = swarm.add(particle)
   bursts = emitter.bursts[particle.generation..]
   prove children(before, id) == 0
@@ -70,6 +116,8 @@ fn add_family(edit swarm: Swarm, particle: Particle, emitter: Emitter, dice: Dic
       children(swarm.particles, other)
         == children(before, other) + Int(particle.parent is some(parent) and parent == other)
     }
+
+    invariant identical(founders(swarm.particles), founders(before) + founders([particle]))
 
     own_dice = dice.branch(number)
     child = spawned(particle, id, bursts, number, own_dice)

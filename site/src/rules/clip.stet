@@ -43,6 +43,16 @@ pub fn Clip.steady(start: Frame, end: Frame, rate: Rate) -> Clip {
 
 // The rate follows a straight line from each keyframe to the next, and is level outside them.
 pub fn Clip.rate_at(self, frame: Int) -> Rate {
+  spec last = @keys[@keys.size - 1]
+  claim if frame < @keys[0].frame { result == @keys[0].rate }
+  claim if frame >= last.frame { result == last.rate }
+  claim every later in 1..@keys.size {
+    (from, to) = (@keys[later - 1], @keys[later])
+    span = to.frame - from.frame
+    on_the_line = from.rate * (to.frame - frame) + to.rate * (frame - from.frame)
+    if from.frame <= frame < to.frame { (result * span - on_the_line).abs() < span }
+  }
+
   next = @keys.find_where(key => key.frame > frame) else return @keys[@keys.size - 1].rate
   if next == 0 { return @keys[0].rate }
   (before, after) = (@keys[next - 1], @keys[next])
@@ -50,14 +60,48 @@ pub fn Clip.rate_at(self, frame: Int) -> Rate {
   before.rate + climb / (after.frame - before.frame)
 }
 
+// The area under the rate, from the first keyframe up to this frame.
+spec fn Clip.area_before(self, frame: Int) -> Int {
+  require frame <= max_frames
+
+  first = @keys[0]
+  if frame <= first.frame { return (frame - first.frame) * first.rate }
+  range_list(first.frame, frame).sum(earlier => @rate_at(earlier))
+}
+
+// How many particles are born on this frame. Over a second, that adds up to the rate.
+pub spec fn Clip.due(self, frame: Int) -> Int {
+  if not @start <= frame < @end { return 0 }
+  @area_before(frame + 1).ceil_div(frames_per_second)
+    - @area_before(frame).ceil_div(frames_per_second)
+}
+
 // Each frame adds its rate to a running total, and a particle is born as the total passes each
 // multiple of the frame rate.
 pub fn Clip.births(self) -> List<Birth> {
+  claim every frame: Int { result.count(birth => birth.frame == frame) == @due(frame) }
+
   var births = List<Birth>(), total = @total_before(@start)
   for frame in @start..@end {
+    invariant total == @area_before(frame)
+    invariant every other: Int {
+      births.count(birth => birth.frame == other) == if other < frame { @due(other) } else { 0 }
+    }
+
     first = total.ceil_div(frames_per_second)
     total += @rate_at(frame)
-    for number in first..total.ceil_div(frames_per_second) { births.push(Birth { frame, number }) }
+    prove total == @area_before(frame + 1)
+    prove @due(frame) == total.ceil_div(frames_per_second) - first
+    spec before = births
+    for number in first..total.ceil_div(frames_per_second) {
+      invariant every other: Int {
+        births.count(birth => birth.frame == other)
+          == before.count(birth => birth.frame == other)
+            + if other == frame { number - first } else { 0 }
+      }
+
+      births.push(Birth { frame, number })
+    }
   }
 
   births
@@ -70,6 +114,8 @@ pub fn Clip.birth_count(self) -> Int {
 
 // The total is zero at the first keyframe, and negative before it.
 fn Clip.total_before(self, frame: Frame) -> Int {
+  claim result == @area_before(frame)
+
   first = @keys[0]
   if frame <= first.frame { return (frame - first.frame) * first.rate }
   var total = 0

@@ -65,6 +65,10 @@ fn have_their_own_ids(emitters: [Emitter]) -> Bool {
   Set.of(emitters.map(emitter => emitter.id)).size == emitters.size
 }
 
+pub proof fn ids_differ(effect: Effect) {
+  claim effect.emitters.all_distinct(emitter => emitter.id)
+}
+
 pub fn Emitter.title(self) -> Text {
   if @name.is_blank() { "Unnamed" } else { @name }
 }

@@ -44,3 +44,26 @@ pub spec fn is_complete(particles: [Particle], id: Int, emitter: Emitter, length
     and particles[id].born < length
     and children(particles, id) == burst_size(particles[id], emitter, length)
 }
+
+// The same, for one of the effect's emitters that's playing.
+pub spec fn belongs(particles: [Particle], id: Int, effect: Effect) -> Bool {
+  require 0 <= id < particles.size
+
+  any emitter in effect.emitters {
+    not emitter.is_muted and is_complete(particles, id, emitter, effect.length())
+  }
+}
+
+// The particles that name no parent.
+pub spec fn founders(particles: [Particle]) -> [Particle] {
+  particles.filter(it => it.parent is none)
+}
+
+pub spec fn born_on(particles: [Particle], emitter: Int, frame: Int) -> Int {
+  particles.count(it => it.emitter == emitter and it.born == frame)
+}
+
+// How many the emitter itself sends out on this frame.
+pub spec fn due(emitter: Emitter, frame: Int, length: Int) -> Int {
+  if emitter.is_muted or frame >= length { 0 } else { emitter.clip.due(frame) }
+}
