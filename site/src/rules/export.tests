@@ -1,11 +1,10 @@
-import ./bake { bake }
 import ./flight { seconds_in }
 import ./helpers { Sketch, sketched }
 
 test "a game that plays the file draws what the lighter phone does" (sketch: Sketch, frame: u8) {
-  effect = sketched(sketch)
-  lighter = Version.whole(bake(effect)).thinned(effect.limit)
-  file = json.decode<Export>(json.encode(Export.of(effect, lighter)))
+  pair = Pair.of(sketched(sketch))
+  lighter = pair.lighter
+  file = json.decode<Export>(lighter_file(pair))
   now = Int(frame % 48)
   alive = file.particles.filter(it => it.born <= now < it.dies)
   played = alive.map(it => it.flight.position(seconds_in(now - it.born)))

@@ -3,7 +3,7 @@ import browser
 import json
 import widgets/toasts
 import ../rules/effect { Effect, Workable }
-import ../rules/export { Export }
+import ../rules/export
 import ./editor
 import ./playhead
 import ./preview
@@ -35,9 +35,7 @@ pub action open_file(file: File) {
 
 pub fn download_effect() { download(json.encode(editor.current), "effect") }
 
-pub fn download_lighter_version() {
-  download(json.encode(Export.of(editor.current, preview.lighter)), "lighter")
-}
+pub fn download_lighter_version() { download(export.lighter_file(preview.pair), "lighter") }
 
 fn download(text: Str, kind: Str) {
   name = if editor.current.name.is_blank() { "Sparkle" } else { editor.current.name.trim() }

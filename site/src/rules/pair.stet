@@ -1,0 +1,33 @@
+// An effect with both of its versions. The page's phones and its export all come from one of these,
+// so none can be given another effect's particles, or a version that was thinned to another limit.
+import ./bake { bake }
+import ./budget { crowd, is_settled }
+import ./effect { Effect, least_importance }
+import ./recipe { belongs }
+import ./version { Version }
+
+pub type Pair {
+  pub readonly effect: Effect,
+  pub readonly original: Version,
+  pub readonly lighter: Version,
+}
+  claim every id in 0..@original.swarm.particles.size {
+    belongs(@original.swarm.particles, id, @effect)
+  }
+  claim not @original.is_kept.has(false) and identical(@lighter.swarm, @original.swarm)
+  claim every frame: Int {
+    crowd(@lighter.swarm.particles, @lighter.is_kept, frame, least_importance) <= @effect.limit
+  }
+
+  claim every id in 0..@lighter.is_kept.size {
+    is_settled(id, @lighter.swarm.particles, @lighter.is_kept, @effect.limit)
+  }
+
+pub fn Pair.of(effect: Effect) -> Pair {
+  claim identical(result.effect, effect)
+  claim identical(result.original.swarm.particles, bake(effect).particles)
+
+  original = Version.whole(bake(effect))
+  lighter = original.thinned(effect.limit)
+  Pair { effect, original, lighter }
+}
