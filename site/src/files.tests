@@ -2,8 +2,9 @@ import json
 import test_tabs { BrowserTab, css, role }
 import ./pages { alive, drizzle_and_blast, enter, open_effect, open_paused, saved_effect }
 import ./rules/effect { Effect }
-import ./rules/export { Export }
+import ./rules/export { Export, lighter_file }
 import ./rules/helpers { effect_of, plain_burst, plain_emitter }
+import ./rules/pair { Pair }
 
 with test_tabs
 
@@ -72,4 +73,6 @@ test "the export reports what each emitter lost, and holds only the survivors" {
   file = json.decode<Export>(tab.downloads()[0].body)
   expect (file.limit, file.frames, file.particles.size) == (100, 180, 323)
   expect file.particles.count(it => it.emitter == "Blast") == 100
+  expect tab.downloads()[0].name == "Test.lighter.json"
+  expect tab.downloads()[0].text() == lighter_file(Pair.of(effect))
 }

@@ -2,6 +2,10 @@
 // for every swarm, limit and frame.
 import ./budget { crowd }
 import ./effect { Limit, least_importance }
+import ./export { Entry, Export }
+import ./flight { Point }
+import ./pair { Pair }
+import ./sprite { pose }
 import ./swarm { Particle, Swarm }
 import ./version { Version }
 
@@ -56,5 +60,30 @@ proof fn removal_leaves_room(particles: [Particle], some_kept: [Bool], all_kept:
   claim every frame in particles[id].born..particles[id].dies {
     crowd(particles, some_kept, frame, particles[id].importance)
       < crowd(particles, all_kept, frame, least_importance)
+  }
+}
+
+// Where a game puts a particle, by the formula in README.md. This shares no code with the editor.
+spec fn played(entry: Entry, frame: Int) -> Point {
+  require 0 <= entry.born <= frame < entry.dies
+
+  (flight, t) = (entry.flight, F64(frame - entry.born) / 60.0)
+  coast = if flight.drag == 0.0 { t } else { (1.0 - (-flight.drag * t).exp()) / flight.drag }
+  fall = if flight.drag == 0.0 { t * t / 2.0 } else { (t - coast) / flight.drag }
+  Point {
+    x: flight.start.x
+      + flight.velocity.x * coast
+      + flight.sway * ((flight.phase + 5.0 * t).sin() - flight.phase.sin()),
+    y: flight.start.y + flight.velocity.y * coast + flight.gravity * fall,
+  }
+}
+
+// A game that plays the file puts each particle just where the original has it, all its life.
+pub proof fn the_file_plays_the_original_paths(file: Export, pair: Pair) {
+  require file.lists_the_survivors(pair)
+  claim every entry in file.particles {
+    every frame in entry.born..entry.dies {
+      identical(played(entry, frame), pose(pair.original.swarm.particles[entry.id], frame).position)
+    }
   }
 }
