@@ -30,6 +30,7 @@ fn bystanders() -> List<Emitter> {
     emitter.source = Source { x: 60 + 80 * place, y: 300 }
     emitter.spray.shape = Shape.all[place]
     emitter.spray.palette = :mint
+    emitter.spray.size = 24
     emitter
   })
 }

@@ -7,7 +7,8 @@ import ../state/playhead
 import ../state/preview
 import ../state/selection
 import ./backdrop { Backdrop }
-import ./paint { paint, sharpness }
+import ./paint { paint }
+import ./pen { sharpness }
 import ./source_mark { SourceMark }
 import ./verdict { Verdict }
 
