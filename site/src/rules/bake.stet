@@ -1,8 +1,8 @@
 // Baking turns an effect into its swarm. It knows nothing of the playhead or of the limit.
 import math { tau }
-import ./clip { Birth, Frame }
+import ./clip { Birth, Frame, max_frames }
 import ./dice { Dice }
-import ./effect { Burst, Effect, Emitter, family_size, ids_differ }
+import ./effect { Burst, Effect, Emitter, family_size, ids_differ, max_bursts }
 import ./flight { Flight, Point, seconds_in }
 import ./recipe { belongs, born_on, children, comes_from, due, founders, is_complete, obeys }
 import ./spray { Spray }
@@ -137,7 +137,7 @@ fn emitted(emitter: Emitter, birth: Birth, own_dice: Dice) -> Particle {
   Particle {
     emitter: emitter.id,
     importance: emitter.importance,
-    rank: rank_of(birth.number + emitter.seed, emitter.bursts),
+    rank: rank_of(birth.number +% emitter.seed, emitter.bursts),
     parent: none,
     generation: 0,
     born: birth.frame,
@@ -155,7 +155,7 @@ fn spawned(
   number: Int,
   own_dice: Dice,
 ) -> Particle {
-  proved require bursts.size > 0
+  proved require 1 <= bursts.size <= max_bursts - parent.generation and parent.dies < max_frames
   claim result.parent == parent_id and result.follows(parent) and obeys(result, bursts[0].spray)
 
   var dice = own_dice
@@ -167,7 +167,7 @@ fn spawned(
   Particle {
     emitter: parent.emitter,
     importance: parent.importance,
-    rank: max(parent.rank, rank_of(number + parent.rank, bursts[1..])),
+    rank: max(parent.rank, rank_of(number +% Int(parent.rank), bursts[1..])),
     parent: parent_id,
     generation: parent.generation + 1,
     born: parent.dies,
@@ -180,6 +180,9 @@ fn spawned(
 // Stepping by the golden ratio spreads the low ranks evenly, so a thinned stream or ring has no
 // clumps or holes. A particle that leads to many others ranks lower, since they all depend on it.
 fn rank_of(number: Int, bursts: [Burst]) -> u16 {
+  proved require bursts.size <= max_bursts
+  claim never panics
+
   u16((u16.wrap(number) *% 40_503) / family_size(bursts))
 }
 

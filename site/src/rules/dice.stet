@@ -16,7 +16,7 @@ pub fn Dice.roll(edit self) -> F64 {
   F64(scramble(@state)) / 4294967296.0
 }
 
-pub fn Dice.between(edit self, low: Int, high: Int) -> Int {
+pub fn Dice.between(edit self, low: Size, high: Size) -> Int {
   require low <= high
   claim low <= result <= high
 

@@ -72,6 +72,7 @@ pub fn lighter_file(pair: Pair) -> Text {
     and file.limit == pair.effect.limit
     and file.keeps_its_limit()
     and file.has_every_parent()
+  claim never panics
 
   json.encode(Export.of(pair))
 }

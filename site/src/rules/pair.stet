@@ -26,6 +26,7 @@ pub type Pair {
 pub fn Pair.of(effect: Effect) -> Pair {
   claim identical(result.effect, effect)
   claim identical(result.original.swarm.particles, bake(effect).particles)
+  claim never panics except ["deep recursion"]
 
   original = Version.whole(bake(effect))
   lighter = original.thinned(effect.limit)

@@ -41,6 +41,7 @@ pub fn Version.sprites(self, frame: Int) -> List<Sprite> {
   spec shown = range_list(0, @is_kept.size).filter(id => @shows(id, frame))
   claim identical(result, shown.map(id => pose(@swarm.particles[id], frame)))
   claim result.size == crowd(@swarm.particles, @is_kept, frame, least_importance)
+  claim never panics
 
   var sprites = List<Sprite>()
   for id in 0..@is_kept.size {
@@ -52,6 +53,11 @@ pub fn Version.sprites(self, frame: Int) -> List<Sprite> {
 
 // What would have been drawn on this frame, if it hadn't been removed.
 pub fn Version.ghosts(self, frame: Int) -> List<Sprite> {
+  spec hidden = range_list(0, @is_kept.size)
+    .filter(id => not @is_kept[id] and @swarm.particles[id].is_alive_at(frame))
+  claim identical(result, hidden.map(id => pose(@swarm.particles[id], frame)))
+  claim never panics
+
   var ghosts = List<Sprite>()
   for id, particle in @swarm.particles {
     if not @is_kept[id] and particle.is_alive_at(frame) { ghosts.push(pose(particle, frame)) }
