@@ -1,21 +1,48 @@
 // The figures that the page shows about a version.
+import ./budget { crowd }
 import ./clip { Frame }
-import ./effect { EmitterId, max_emitters }
+import ./effect { EmitterId, least_importance, max_emitters }
+import ./swarm { Particle }
 import ./version { Version }
 
 // How many particles are alive on each frame, in all and for each emitter's id.
 pub data Census { alive: List<Int>, by_emitter: List<List<Int>> }
 
 pub fn Census.of(version: Version, length: Frame) -> Census {
+  claim result.alive.size == length
+  claim every frame in 0..length {
+    result.alive[frame] == crowd(version.swarm.particles, version.is_kept, frame, least_importance)
+  }
+
   var by_emitter = List.filled(max_emitters, List.filled(length, 0))
   for id, particle in version.swarm.particles {
+    invariant by_emitter.size == max_emitters and by_emitter.all(counts => counts.size == length)
+    invariant every frame in 0..length {
+      by_emitter.sum(counts => counts[frame])
+        == range_list(0, id).count(other => version.shows(other, frame))
+    }
+
     if not version.is_kept[id] { continue }
-    edit counts = by_emitter[particle.emitter]
-    for frame in particle.born..min(particle.dies, length) { counts[frame] += 1 }
+    spec before = by_emitter
+    count_life(edit by_emitter[particle.emitter], particle)
+    prove identical(by_emitter, before.with_item_at(particle.emitter, by_emitter[particle.emitter]))
+    prove every frame in 0..length {
+      by_emitter.sum(counts => counts[frame])
+        == before.sum(counts => counts[frame]) + Int(particle.is_alive_at(frame))
+    }
   }
 
   alive = List.filled_by(length, frame => by_emitter.sum(counts => counts[frame]))
   Census { alive, by_emitter }
+}
+
+fn count_life(edit counts: List<Int>, particle: Particle) {
+  claim counts.size == old counts.size
+  claim every frame in 0..counts.size {
+    counts[frame] == (old counts)[frame] + Int(particle.born <= frame < particle.dies)
+  }
+
+  for frame in particle.born..min(particle.dies, counts.size) { counts[frame] += 1 }
 }
 
 pub fn Census.peak(self) -> Int { @alive.max() else 0 }

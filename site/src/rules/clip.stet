@@ -125,12 +125,14 @@ fn Clip.total_before(self, frame: Frame) -> Int {
 
 pub fn Clip.trim_start(edit self, frame: Int) {
   claim @keys == old @keys and @end == old @end
+  claim if 0 <= frame < @end { @start == frame }
 
   @start = frame.clamp(0, @end - 1)
 }
 
 pub fn Clip.trim_end(edit self, frame: Int, length: Frame) {
   claim @keys == old @keys and @start == old @start
+  claim if @start < frame <= length { @end == frame }
 
   @end = max(min(frame, length), @start + 1)
 }
