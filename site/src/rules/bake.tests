@@ -168,3 +168,17 @@ test "a burst's particles leave all around a circle, and each has its own luck" 
   for later in 1..=12 { expect 12.0 <= angles[later] - angles[later - 1] <= 48.0 }
   expect Set.of(children.map(it => it.dies - it.born)) == Set.of([5, 6, 7])
 }
+
+test "no two particles share their luck, in any generation" {
+  bursts = [plain_burst(3, 20), plain_burst(3, 5)]
+  effect = effect_of([0, 1].map(id => plain_emitter(id, end: 2, rate: 120, bursts: bursts)))
+  phases = bake(effect).particles.map(it => it.flight.phase)
+  expect phases.size == 104 and phases.all(phase => phases.count(other => other == phase) == 1)
+}
+
+test "a color is handed down through both generations" {
+  var emitter = rocket()
+  for edit burst in emitter.bursts { burst.spray.palette = :ice }
+  particles = bake(effect_of([emitter])).particles
+  expect particles.all(it => it.look.color == particles[0].look.color)
+}

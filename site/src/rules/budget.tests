@@ -56,3 +56,21 @@ test "no frame is over the limit, and nothing outlives a removed parent" (sketch
 
   expect alive.all(count => count <= effect.limit)
 }
+
+test "a dense stream loses about the same share on every frame" {
+  frames = survivors([plain_emitter(0, end: 10, rate: 1200, life: 100)], 100, 0)
+  for frame in 0..10 { expect 9 <= frames.count(born => born == frame) <= 11 }
+}
+
+test "a burst is thinned all around its ring, and isn't cut to an arc" {
+  var rocket = plain_emitter(0, end: 1, bursts: [plain_burst(60, 5)])
+  rocket.seed = each(0..20)
+  is_kept = thin(bake(effect_of([rocket])), 20)
+  for sixth in is_kept[1..].chunks(10) { expect 2 <= sixth.count(kept => kept) <= 5 }
+}
+
+test "among equals, a rocket gets room before particles that lead to nothing" {
+  rockets = plain_emitter(0, end: 10, life: 20, bursts: [plain_burst(30, 1)])
+  drizzle = plain_emitter(1, end: 10, rate: 600, life: 10)
+  expect survivors([rockets, drizzle], 40, 0).count(born => born < 10) == 10
+}

@@ -37,3 +37,9 @@ test "only a tally that has lost nothing says 100%" {
   expect Tally { kept: 9999, crowded_out: 1 }.percent_kept() == 99
   expect Tally {}.percent_kept() == 100
 }
+
+test "each of eight emitters is counted by itself" {
+  emitters = List.filled_by(8, id => plain_emitter(id, end: 1, rate: 60 * (id + 1)))
+  census = Census.of(Version.whole(bake(effect_of(emitters))), 40)
+  expect census.by_emitter.map(counts => counts[0]) == [1, 2, 3, 4, 5, 6, 7, 8]
+}

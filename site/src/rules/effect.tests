@@ -1,9 +1,20 @@
-import ./helpers { effect_of, plain_burst, plain_emitter }
+import ./bake { bake }
+import ./helpers { Sketch, effect_of, plain_burst, plain_emitter, sketched }
 
 test "an effect's size counts every generation" {
   // Each of the 60 has 5 children and 15 grandchildren.
   parents = plain_emitter(0, bursts: [plain_burst(5, 10), plain_burst(3, 10)])
   expect effect_of([parents, plain_emitter(1)]).most_particles() == 60 * 21 + 60
+}
+
+test "an effect's size is what baking makes, and still counts an emitter that's muted" (
+  sketch: Sketch,
+) {
+  var effect = sketched(sketch)
+  baked = bake(effect).particles.size
+  expect effect.most_particles() == baked
+  for edit emitter in effect.emitters { emitter.is_muted = true }
+  expect effect.most_particles() == baked
 }
 
 test "an effect with too many particles isn't workable" {

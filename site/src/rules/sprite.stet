@@ -15,7 +15,7 @@ pub fn pose(particle: Particle, frame: Int) -> Sprite {
   age = frame - particle.born
   flight = particle.flight
 
-  // The phase runs from 0 to 2π, so particles spin at up to 9 radians a second, either way.
+  // The phase runs from 0 to 2π, so particles spin at up to 10 radians a second, either way.
   spin = 3.0 * (flight.phase - 3.0)
 
   // A particle fades over the last third of its life.
