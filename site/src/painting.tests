@@ -5,7 +5,7 @@ import test_tabs { BrowserTab, TestColor, css }
 import ./pages { alive, enter, open_effect }
 import ./rules/bake { bake }
 import ./rules/effect { Effect, Emitter, Source }
-import ./rules/helpers { effect_of, plain_emitter }
+import ./rules/helpers { effect_of, plain_burst, plain_emitter }
 import ./rules/spray { Shape, Speeds }
 import ./rules/swarm { Look }
 
@@ -121,6 +121,36 @@ test "each shape has its particle's color and size, and fades at the end of its 
   for emitter in lineup() {
     seen = ring(tab, emitter, plain_part(emitter.spray.shape), 6)
     expect seen.any(color => color.a >= 25) and seen.all(color => color.a <= 88)
+  }
+}
+
+test "no two shapes look alike" {
+  set_time_limit(120s)
+  emitter = lineup()[0]
+  tab = open_on_frame_30([emitter])
+  tab.click("Particle")
+  var pictures = Set<List<TestColor>>()
+  for shape in Shape.all {
+    tab.click(shape.label)
+
+    // A spark that stands still is just a wider glow, which only the outer spot tells apart.
+    pictures.add(ring(tab, emitter, 0.75, 12) + ring(tab, emitter, 1.3, 1))
+  }
+
+  expect pictures.size == Shape.all.size
+}
+
+test "the first and the last of over 5,000 particles are both painted" {
+  set_time_limit(120s)
+  var crowd =
+    plain_emitter(1, end: 5, rate: 1200, life: 20, importance: 1, bursts: [plain_burst(60, 20)])
+  crowd.source.y = 300
+  var first = Emitter { ..subject(:confetti), id: 2 }
+  first.source.x = 0
+  tab = open_on_frame_30([subject(:confetti), crowd, first], limit: 5000)
+  expect alive(tab) == ["6,002", "5,000"]
+  for phone in ["original", "lighter"] {
+    expect colors(tab, phone, [(300.0, 100.0), (400.0, 100.0)]).map(color => color.a) == [255, 255]
   }
 }
 

@@ -1,4 +1,4 @@
-import test_tabs { BrowserTab, TestColor, css }
+import test_tabs { BrowserTab, TestColor, css, wait }
 import ./pages { alive, enter, open_effect, saved_effect }
 import ./rules/effect { Effect, Emitter, Importance, Source }
 import ./rules/helpers { effect_of, plain_emitter }
@@ -40,6 +40,54 @@ test "the survivor is painted in the same place on both phones, and leaves no tr
   for x in 430..490 {
     expect color(tab, "lighter", F64(x), 100.0) == color(tab, "original", F64(x), 100.0)
   }
+}
+
+// A row of pixels that the survivor drifts along, on each phone.
+fn survivor_rows(tab: BrowserTab) -> List<TestColor> {
+  scale = tab.bounding_box(css("#original canvas")).width / 640.0
+  ["original", "lighter"].flat_map(phone => {
+    List.filled_by(
+      30,
+      step => tab.color_at(css("#{phone} canvas"), F64(432 + 2 * step) * scale, 108.0 * scale),
+    )
+  })
+}
+
+test "a frame that's passed while playing or scrubbing looks as it does when it's jumped to" {
+  set_time_limit(120s)
+  tab = open_effect(two_drifters())
+  match each("Play", "Play backward", "scrub") {
+    "scrub" => {
+      scrubber = css("#scrubber")
+      width = tab.bounding_box(scrubber).width
+      tab.point_at(scrubber, width * 100.0 / 180.0, 10.0)
+      tab.pointer_down()
+      tab.point_at(scrubber, width * 60.0 / 180.0, 10.0)
+    }
+    button => {
+      enter(tab, "Frame", if button == "Play" { "54" } else { "66" })
+      tab.click(button)
+      wait(100ms)
+    }
+  }
+
+  // The page's clock stands still while the test looks, so this is the picture in mid-play.
+  (frame, passing) = (tab.value("Frame"), survivor_rows(tab))
+  expect passing.any(color => color.a > 0)
+
+  tab.reload()
+  enter(tab, "Frame", frame)
+  expect survivor_rows(tab) == passing
+}
+
+test "an edit or an undo repaints a paused frame, even if as many particles are alive" {
+  tab = open_effect(two_drifters())
+  enter(tab, "Frame", "60")
+  tab.click("Importance 3")
+  expect alive(tab) == ["2", "1"]
+  expect [160.0, 460.0].map(x => is_painted(tab, "lighter", x, 100.0)) == [true, false]
+  tab.click("Undo")
+  expect [160.0, 460.0].map(x => is_painted(tab, "lighter", x, 100.0)) == [false, true]
 }
 
 test "a removed particle can be outlined, and still isn't counted" {
