@@ -71,6 +71,15 @@ test "changes and their undoing outlast a reload" {
   expect tab.value("Particle limit") == "70"
 }
 
+test "a change that's redone outlasts a reload" {
+  tab = open_effect(drizzle_and_blast())
+  enter(tab, "Particle limit", "70")
+  tab.click("Undo")
+  tab.click("Redo")
+  tab.reload()
+  expect tab.value("Particle limit") == "70"
+}
+
 test "two tabs edit one effect, and neither can undo the other's work" {
   first = open_effect(drizzle_and_blast())
   second = open_tab("/")

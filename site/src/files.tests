@@ -1,6 +1,7 @@
 import json
 import test_tabs { BrowserTab, css, role }
 import ./pages { alive, drizzle_and_blast, enter, open_effect, open_paused, saved_effect }
+import ./rules/clip { Clip, Key }
 import ./rules/effect { Effect }
 import ./rules/export { Export, lighter_file }
 import ./rules/helpers { effect_of, plain_burst, plain_emitter }
@@ -47,6 +48,38 @@ test "a clip that's beyond the end of a file's timeline is brought onto it" {
   expect (tab.value("Starts at"), tab.value("Ends at")) == ("130", "180")
 }
 
+test "a file that's too heavy once its clips are on the timeline is refused, and not called open" {
+  // This clip is silent where it is. Its first keyframe stops it from moving, so it's trimmed onto
+  // the last frame, where its rate is at its highest.
+  var stray = plain_emitter(0, bursts: [plain_burst(60, 9), plain_burst(60, 9)])
+  keys = [
+    Key { frame: -600, rate: 1200 },
+    Key { frame: 300, rate: 1200 },
+    Key { frame: 301, rate: 0 },
+  ]
+  stray.clip = Clip { start: 400, end: 450, keys }
+
+  tab = open_effect(drizzle_and_blast())
+  drop(tab, json.encode(effect_of([stray])))
+  expect tab.count(css(".toast")) == 1
+  expect tab.is_visible("dropped.json isn't an effect that this editor can open.")
+  expect alive(tab) == ["120", "100"] and tab.is_disabled("Undo")
+}
+
+test "an effect with all the emitters, keyframes and bursts that fit can be opened" {
+  set_time_limit(120s)
+  fullest = effect_of(List.filled_by(8, id => {
+    var emitter = plain_emitter(id, bursts: [plain_burst(2, 9), plain_burst(2, 9)])
+    emitter.name = "✨".repeat(40)
+    emitter.clip.keys = List.filled_by(32, frame => Key { frame, rate: 10 })
+    emitter
+  }))
+
+  tab = open_effect(drizzle_and_blast())
+  drop(tab, json.pretty(json.encode(fullest)))
+  expect saved_effect(tab) == fullest
+}
+
 test "opening a sample can be undone" {
   tab = open_effect(drizzle_and_blast())
   tab.click("Samples")
@@ -75,4 +108,14 @@ test "the export reports what each emitter lost, and holds only the survivors" {
   expect file.particles.count(it => it.emitter == "Blast") == 100
   expect tab.downloads()[0].name == "Test.lighter.json"
   expect tab.downloads()[0].text() == lighter_file(Pair.of(effect))
+}
+
+test "a muted emitter is left out of the export, and of its report" {
+  tab = open_effect(drizzle_and_blast())
+  tab.click("Mute Blast")
+  tab.click("Export")
+  expect tab.texts(css("dialog td")) == ["Drizzle", "1", "120", "0", "0"]
+  tab.click("Download JSON")
+  particles = json.decode<Export>(tab.downloads()[0].body).particles
+  expect particles.size == 120 and particles.all(it => it.emitter == "Drizzle")
 }

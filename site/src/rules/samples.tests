@@ -16,3 +16,8 @@ test "every preset makes some particles" {
   _ = effect.add(each(Preset.all).emitter())
   expect bake(effect).particles.size >= 50
 }
+
+test "every sample's clips are on its timeline" {
+  effect = each(Sample.all).effect()
+  expect effect.emitters.all(emitter => emitter.clip.end <= effect.length())
+}

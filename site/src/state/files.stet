@@ -12,14 +12,17 @@ import ./selection
 // The largest effect is far smaller than this, so a file that's larger isn't worth reading.
 const max_file_size = 1_000_000
 
+fn read_effect(text: Str) -> Workable? {
+  var effect: Effect = try json.try_decode<Workable>(text)
+
+  // A file that was written by hand may have a clip beyond the end, where nobody could reach it.
+  // Bringing that in can add particles, so they're counted again.
+  effect.set_seconds(effect.seconds)
+  Workable.of(effect)
+}
+
 pub fn open(opened: Effect) {
-  editor.change(effect => {
-    effect = copy opened
-
-    // A file that was written by hand may have a clip beyond the end, where nobody could reach it.
-    effect.set_seconds(opened.seconds)
-  })
-
+  editor.change(effect => effect = copy opened)
   selection.clear()
   playhead.start_over()
   toasts.show("Opened “{opened.name}”. Undo brings back what was here.")
@@ -29,7 +32,7 @@ pub action open_file(file: File) {
   queue if running
 
   text = if Files.size(file) <= max_file_size { await Files.read_text(file) } else { none }
-  if json.try_decode<Workable>(text else "") is some(effect) { return open(effect) }
+  if read_effect(text else "") is some(effect) { return open(effect) }
   toasts.show("{Files.name(file)} isn't an effect that this editor can open.", kind: :error)
 }
 
