@@ -25,7 +25,6 @@ pub fn bake(effect: Effect) -> Swarm {
   length = effect.length()
   var swarm = Swarm()
   for place, emitter in reverse effect.emitters {
-    invariant every id in 0..swarm.particles.size { belongs(swarm.particles, id, effect) }
     invariant every other, source in effect.emitters {
       every frame: Int {
         born_on(founders(swarm.particles), source.id, frame)
@@ -53,7 +52,6 @@ fn add_emitter(edit swarm: Swarm, emitter: Emitter, length: Frame) {
 
   births = emitter.clip.births()
   for done, birth in births {
-    invariant adds_families(before, swarm.particles, emitter, length)
     invariant every source: Int {
       every frame: Int {
         born_on(founders(swarm.particles), source, frame)
@@ -85,6 +83,7 @@ spec fn adds_families(
     and every id in before.size..after.size { is_complete(after, id, emitter, length) }
 }
 
+// Adds a particle and all that it leads to. Of the earlier ones, only its parent gains a child.
 fn add_family(edit swarm: Swarm, particle: Particle, emitter: Emitter, dice: Dice, length: Frame) {
   proved require particle.can_join(swarm.particles)
   proved require comes_from(particle, emitter) and particle.born < length
@@ -103,21 +102,12 @@ fn add_family(edit swarm: Swarm, particle: Particle, emitter: Emitter, dice: Dic
 
   id = swarm.add(particle)
   bursts = emitter.bursts[particle.generation..]
-  prove children(before, id) == 0
   if bursts.is_empty() or particle.dies >= length { return }
   for number in 0..bursts[0].count {
-    invariant swarm.particles.size > id and identical(swarm.particles[..id], before)
     invariant identical(swarm.particles[id], particle) and children(swarm.particles, id) == number
     invariant every member in id + 1..swarm.particles.size {
       is_complete(swarm.particles, member, emitter, length)
     }
-
-    invariant every other in 0..id {
-      children(swarm.particles, other)
-        == children(before, other) + Int(particle.parent is some(parent) and parent == other)
-    }
-
-    invariant identical(founders(swarm.particles), founders(before) + founders([particle]))
 
     own_dice = dice.branch(number)
     child = spawned(particle, id, bursts, number, own_dice)

@@ -90,8 +90,6 @@ pub fn Clip.births(self) -> List<Birth> {
 
     first = total.ceil_div(frames_per_second)
     total += @rate_at(frame)
-    prove total == @area_before(frame + 1)
-    prove @due(frame) == total.ceil_div(frames_per_second) - first
     spec before = births
     for number in first..total.ceil_div(frames_per_second) {
       invariant every other: Int {
