@@ -45,6 +45,8 @@ pub fn toggle_mute(id: EmitterId) {
 }
 
 pub fn rearrange(move: Move<Int>) {
+  // The selected emitter may only be standing in, as the first in the list.
+  if selection.id is some(id) { selection.choose(id, key: selection.key_position) }
   editor.change(effect => {
     var emitters = copy effect.emitters
     move.apply(edit emitters, emitter => Int(emitter.id))

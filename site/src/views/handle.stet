@@ -31,6 +31,12 @@ fn select(grip: Grip) {
   }
 }
 
+// A handle selects its emitter when it gets the focus, so Tab has to pass by the other emitters'.
+fn is_tab_stop(grip: Grip) -> Bool {
+  :emitter(id, _) = grip else return true
+  selection.id == id
+}
+
 fn grab(grip: Grip, area: Area, event: PointerEvent) {
   event.stop_propagation()
   if event.button != 0 { return }
@@ -85,7 +91,7 @@ pub view Handle(
 ) {
   <div
     role="slider"
-    tabindex="0"
+    tabindex={if is_tab_stop(grip) { 0 } else { -1 }}
     aria-label={label}
     aria-valuenow={amount}
     aria-valuemin="0"

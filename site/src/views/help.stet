@@ -31,6 +31,7 @@ pub view Help(on.close) {
         <h2>"Keys"</h2>
         <shortcuts.Sheet commands={commands.all}/>
         <p class="hint">
+          "Enter on a track's name selects it, and Tab then stops on its clip and keyframes. "
           "While a clip, a keyframe or a pin has the focus, the arrow keys move that."
         </p>
       </div>
