@@ -1,6 +1,7 @@
 // Nothing that an artist makes should be lost.
 import json
 import test_tabs
+import test_tabs { TabStorageArea, css, open_blank_tab }
 import ./pages { drizzle_and_blast, enter, open_effect }
 import ./rules/effect { Effect }
 
@@ -11,4 +12,23 @@ test "an edit is saved where it outlasts a browser that's killed" {
   tab = open_effect(drizzle_and_blast())
   enter(tab, "Particle limit", "70")
   expect tab.stored(:unsent, "effect") == json.encode(Effect { ..drizzle_and_blast(), limit: 70 })
+}
+
+test "an effect that an earlier version of the page saved is opened, and gives way to its edits" {
+  tab = open_blank_tab()
+  tab.store(:local, "effect", json.encode(drizzle_and_blast()))
+  tab.visit("/")
+  expect tab.texts(css(".track strong")) == ["Drizzle", "Blast"]
+  enter(tab, "Particle limit", "70")
+  tab.reload()
+  expect tab.value("Particle limit") == "70" and tab.count(css(".track")) == 2
+}
+
+test "a damaged save is reported, unless it's an earlier version's and there's a newer one" {
+  tab = open_effect(drizzle_and_blast())
+  enter(tab, "Particle limit", "70")
+  (area, notices) = each((TabStorageArea.unsent, 1), (TabStorageArea.local, 0))
+  tab.store(area, "effect", `{"name":"Cut of`)
+  tab.reload()
+  expect tab.count(css(".toast"), showing: "couldn't be read") == notices
 }

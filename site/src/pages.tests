@@ -21,7 +21,8 @@ pub fn drizzle_and_blast() -> Effect {
   effect_of([drizzle, blast])
 }
 
-// Opens the page with this effect saved, and pauses on its busiest frame.
+// Opens the page with this effect saved, and pauses on its busiest frame. It's put in `:local`, as
+// an earlier version's would be, since a test can't reach `:unsent` until the page is open.
 pub fn open_effect(effect: Effect) -> BrowserTab {
   tab = open_blank_tab()
   tab.store(:local, "effect", json.encode(effect))
@@ -31,7 +32,8 @@ pub fn open_effect(effect: Effect) -> BrowserTab {
 }
 
 pub fn saved_effect(tab: BrowserTab) -> Effect {
-  json.try_decode<Effect>(tab.stored(:local, "effect") else "") else panic("nothing is saved")
+  text = tab.stored(:unsent, "effect") else tab.stored(:local, "effect") else ""
+  json.try_decode<Effect>(text) else panic("nothing is saved")
 }
 
 pub fn enter(tab: BrowserTab, field: Str, text: Str) {

@@ -8,10 +8,19 @@ import widgets/toasts
 import ../rules/effect { Effect, Workable, max_particles }
 import ../rules/samples { Sample }
 
-live saved =
-  storage.slot<Workable>("effect", Sample.victory.effect(), on.outside_change: follow_another_tab())
+// Only `:unsent` outlasts a browser that's killed.
+live saved = storage.slot<Workable>(
+  "effect",
+  Sample.victory.effect(),
+  area: :unsent,
+  on.outside_change: follow_another_tab(),
+)
 
-pub var committed: Effect = @saved.value
+// Earlier versions of the page saved in `:local`, and what they left stands in until an edit.
+live saved_earlier = storage.slot<Workable>("effect", Sample.victory.effect())
+live has_a_save = @saved.found is not none or @saved.is_unreadable
+
+pub var committed: Effect = if @has_a_save { @saved.value } else { @saved_earlier.value }
 var draft: Effect? = none
 var history = History<Effect>.new(max_steps: 200)
 
@@ -92,7 +101,7 @@ action say_too_many() {
 }
 
 task report_unreadable_save {
-  if @saved.is_unreadable {
+  if @saved.is_unreadable or (not @has_a_save and @saved_earlier.is_unreadable) {
     toasts.show(
       "Your saved effect couldn't be read, so this is a sample.",
       kind: :error,
