@@ -1,8 +1,8 @@
 // Nothing that an artist makes should be lost.
 import json
 import test_tabs
-import test_tabs { TabStorageArea, css, open_blank_tab }
-import ./pages { drizzle_and_blast, enter, open_effect }
+import test_tabs { BrowserTab, TabStorageArea, css, open_blank_tab, role, wait }
+import ./pages { drizzle_and_blast, enter, open_effect, saved_effect }
 import ./rules/effect { Effect }
 
 with test_tabs
@@ -31,4 +31,27 @@ test "a damaged save is reported, unless it's an earlier version's and there's a
   tab.store(area, "effect", `{"name":"Cut of`)
   tab.reload()
   expect tab.count(css(".toast"), showing: "couldn't be read") == notices
+}
+
+fn pick_from_samples(tab: BrowserTab, item: Str) {
+  tab.click("Samples")
+  tab.click(role(:menuitem, item))
+}
+
+test "an effect isn't lost by looking at a sample and then reloading" {
+  tab = open_effect(drizzle_and_blast())
+  pick_from_samples(tab, "Sweetheart bonus")
+  tab.reload()
+  pick_from_samples(tab, "Back to “Test”")
+  expect saved_effect(tab) == drizzle_and_blast()
+}
+
+test "an effect stays on the page when its saved copy is erased or damaged" {
+  tab = open_effect(drizzle_and_blast())
+  enter(tab, "Effect name", "Mine")
+  tab.store(:unsent, "effect", each(none, some(`{"name":"Cut of`)))
+  wait(10ms)
+  expect tab.value("Effect name") == "Mine" and tab.is_enabled("Undo")
+  enter(tab, "Particle limit", "70")
+  expect saved_effect(tab) == Effect { ..drizzle_and_blast(), name: "Mine", limit: 70 }
 }
