@@ -1,7 +1,7 @@
 // Nothing that an artist makes should be lost.
 import json
 import test_tabs
-import test_tabs { BrowserTab, TabStorageArea, css, open_blank_tab, role, wait }
+import test_tabs { BrowserTab, TabStorageArea, css, open_blank_tab, open_tab, role, wait }
 import ./pages { drizzle_and_blast, enter, open_effect, saved_effect }
 import ./rules/effect { Effect }
 
@@ -44,6 +44,32 @@ test "an effect isn't lost by looking at a sample and then reloading" {
   tab.reload()
   pick_from_samples(tab, "Back to “Test”")
   expect saved_effect(tab) == drizzle_and_blast()
+}
+
+test "an effect can be had back however it was replaced, in whichever tab, and whatever came next" {
+  set_time_limit(120s)
+  tab = open_effect(drizzle_and_blast())
+  enter(tab, "Effect name", "Mine")
+  mine = saved_effect(tab)
+
+  replacer = if each("this tab", "another tab") == "this tab" { tab } else { open_tab("/") }
+  replacer.add_file("theirs.json", "application/json", json.encode(drizzle_and_blast()).bytes)
+  match each("a sample", "Open", "a drop") {
+    "a sample" => pick_from_samples(replacer, "Blank effect")
+    "Open" => replacer.type(css("[type=file]"), "theirs.json")
+    else => replacer.drop_files(css("main"), ["theirs.json"])
+  }
+
+  if each(false, true) {
+    enter(replacer, "Effect name", "Second")
+    pick_from_samples(replacer, "Blank effect")
+  }
+
+  wait(10ms)
+  if each(false, true) { tab.reload() }
+  expect tab.value("Effect name") != "Mine"
+  pick_from_samples(tab, "Back to “Mine”")
+  expect saved_effect(tab) == mine
 }
 
 test "an effect stays on the page when its saved copy is erased or damaged" {
