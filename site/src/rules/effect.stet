@@ -86,6 +86,10 @@ pub fn family_size(bursts: [Burst]) -> Int {
   size
 }
 
+pub fn Effect.title(self) -> Text {
+  if @name.is_blank() { "Unnamed" } else { @name }
+}
+
 pub fn Effect.length(self) -> clip.Frame { @seconds * frames_per_second }
 
 // This counts muted emitters too, so that there's always room to unmute one.

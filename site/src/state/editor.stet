@@ -84,10 +84,11 @@ pub fn redo() {
   if @history.redo(edit @committed) { @saved.set(@committed) }
 }
 
-// The history is cleared, or Undo here would erase the other tab's work.
+// The history is cleared, or Undo here would erase the other tab's work. If the saved copy has been
+// erased or damaged, this tab's may be the only one left, so it stays.
 fn follow_another_tab() {
+  @committed = @saved.found else return
   drop_draft()
-  @committed = @saved.value
   @history.clear()
 }
 

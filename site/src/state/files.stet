@@ -1,9 +1,11 @@
 // Opens and downloads effects. Opening one is a step like any other, so it can be undone.
 import browser
 import json
+import storage
 import widgets/toasts
 import ../rules/effect { Effect, Workable }
 import ../rules/export
+import ../rules/shelf { Shelf }
 import ./editor
 import ./playhead
 import ./preview
@@ -11,6 +13,9 @@ import ./selection
 
 // The largest effect is far smaller than this, so a file that's larger isn't worth reading.
 const max_file_size = 1_000_000
+
+live shelf = storage.slot("shelf", Shelf {}, area: :unsent)
+pub live replaced = @shelf.value.effects
 
 fn read_effect(text: Str) -> Workable? {
   var effect: Effect = try json.try_decode<Workable>(text)
@@ -22,10 +27,12 @@ fn read_effect(text: Str) -> Workable? {
 }
 
 pub fn open(opened: Effect) {
+  outgoing = copy editor.current
+  @shelf.change(it => it.put(copy outgoing))
   editor.change(effect => effect = copy opened)
   selection.clear()
   playhead.start_over()
-  toasts.show("Opened “{opened.name}”. Undo brings back what was here.")
+  toasts.show("Opened “{opened.name}”. Undo or the Samples menu brings back what was here.")
 }
 
 pub action open_file(file: File) {

@@ -79,6 +79,10 @@ view FileButtons() {
       for sample in Sample.all {
         <menus.MenuItem on.click={files.open(sample.effect())}>{sample.label}</menus.MenuItem>
       }
+      if not files.replaced.is_empty() { <hr/> }
+      for place, effect in files.replaced key place {
+        <menus.MenuItem on.click={files.open(effect)}>"Back to “{effect.title()}”"</menus.MenuItem>
+      }
     </menus.Menu>
     <uploads.FileButton
       class="ghost"
