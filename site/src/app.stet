@@ -3,6 +3,7 @@ import widgets/shortcuts
 import widgets/toasts
 import widgets/tooltips
 import ./state/commands
+import ./state/editor
 import ./state/files
 import ./views/inspector { Inspector }
 import ./views/limit { LimitControl }
@@ -26,6 +27,28 @@ fn is_for_its_target(event: KeyEvent) -> Bool {
     "ArrowLeft" | "ArrowRight" | "Home" | "End" => target.matches("input, [role=tab]")
     else => false
   }
+}
+
+// A field only reports what was typed in it when it loses the focus.
+fn finish_typing() {
+  if document.active_element?.as<HTMLInputElement>() is some(field) { field.blur() }
+}
+
+// None of these events takes the focus, yet each can take away the field that has it. The first two
+// are heard on their way down, before they change which emitter or effect is being edited.
+task keep_unfinished_edits {
+  window.on_pointerdown(
+    event => if event.target?.as<Element>()?.closest("button, [role=slider]") is not none {
+      finish_typing()
+    },
+    capture: true,
+  )
+
+  window.on_drop(_ => finish_typing(), capture: true)
+  window.on_pagehide(_ => {
+    finish_typing()
+    editor.commit()
+  })
 }
 
 view Page() {

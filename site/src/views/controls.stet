@@ -31,8 +31,8 @@ pub view NumberField(label: Str, amount: Int, least: Int, most: Int, on.adjust: 
   />
 }
 
-// A whole drag of the thumb makes one change to the effect. If its last value was refused, the
-// browser may send no change event, so letting go commits too.
+// A whole drag of the thumb makes one change to the effect. If its last value was refused or its
+// touch was interrupted, the browser may send no change event, so the pointer's end commits too.
 pub view Slider(label: Str, amount: Int, least: Int, most: Int, on.adjust: Int) {
   <input
     type="range"
@@ -43,6 +43,7 @@ pub view Slider(label: Str, amount: Int, least: Int, most: Int, on.adjust: Int) 
     on.input={on.adjust(value)}
     on.change={editor.commit()}
     on.pointerup={editor.commit()}
+    on.pointercancel={editor.commit()}
   />
 }
 
@@ -82,6 +83,7 @@ pub view RangeSetting(label: Str, low: Int, high: Int, least: Int, most: Int, on
       value={edit @range}
       on.input={on.adjust(@range)}
       on.change={editor.commit()}
+      on.pointercancel={editor.commit()}
     />
     <output>"{low}–{high}"</output>
   </div>
