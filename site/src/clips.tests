@@ -1,5 +1,6 @@
 import test_tabs { BrowserTab, css }
 import ./pages { alive, drizzle_and_blast, open_effect, pull, saved_effect }
+import ./rules/effect { Effect }
 
 with test_tabs
 
@@ -80,4 +81,11 @@ test "the limit line can be dragged, without scrubbing" {
   pull(tab, "Limit line", 0, pixels_up: -tab.bounding_box(css("#graph")).height / 3.0)
   tab.pointer_up()
   expect alive(tab) == ["120", "54"] and tab.value("Frame") == "64"
+}
+
+test "a limit that's above the graph can be dragged down into the crowd" {
+  tab = open_effect(Effect { ..drizzle_and_blast(), limit: 500 })
+  pull(tab, "Limit line", 0, pixels_up: -tab.bounding_box(css("#graph")).height / 2.0)
+  tab.pointer_up()
+  expect tab.value("Particle limit") == "69"
 }
