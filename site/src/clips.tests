@@ -89,3 +89,15 @@ test "a limit that's above the graph can be dragged down into the crowd" {
   tab.pointer_up()
   expect tab.value("Particle limit") == "69"
 }
+
+test "the limit line stays under the pointer wherever it starts, and a click leaves it alone" {
+  set_time_limit(120s)
+  limit = each(70, 138, 139, 5000)
+  tab = open_effect(Effect { ..drizzle_and_blast(), limit })
+  tab.click("Limit line")
+  expect saved_effect(tab).limit == limit
+
+  before = tab.bounding_box("Limit line").y
+  pull(tab, "Limit line", 0, pixels_up: -40.0)
+  expect tab.bounding_box("Limit line").y.is_near(before + 40.0, 1.0)
+}
