@@ -36,7 +36,7 @@ pub view Graph() {
       <Handle
         class="limit-tag"
         grip={:limit}
-        area={Area { selector: "#graph", up: @top }}
+        area={Area { selector: "#graph", up: @top, beyond: max(preview.limit - @top, 0) }}
         label="Limit line"
         amount={preview.limit}
         most={max_limit}

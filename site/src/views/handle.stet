@@ -9,10 +9,11 @@ import ../state/selection
 const slack = 3.0
 
 // The element that a handle moves in, and how many of the grip's units fit across it and up it.
-pub data Area { selector: Text, across: Int = 0, up: Int = 0 }
+// A handle whose value is `beyond` the top by some units is drawn at the top.
+pub data Area { selector: Text, across: Int = 0, up: Int = 0, beyond: Int = 0 }
 
 data Axis { origin: F64, units_a_pixel: F64, has_moved: Bool = false }
-data Hold { pointer: Int, x: Axis, y: Axis }
+data Hold { pointer: Int, x: Axis, y: Axis, beyond: Int }
 
 // There's one hold for the whole page, so a second finger takes over from the first.
 var hold: Hold? = none
@@ -47,6 +48,7 @@ fn grab(grip: Grip, area: Area, event: PointerEvent) {
     pointer: event.id,
     x: Axis { origin: event.client_x, units_a_pixel: F64(area.across) / box.width },
     y: Axis { origin: event.client_y, units_a_pixel: -F64(area.up) / box.height },
+    beyond: area.beyond,
   }
 }
 
@@ -54,7 +56,10 @@ fn follow(grip: Grip, event: PointerEvent) {
   edit held = @hold else return
   if held.pointer != event.id { return }
   (right, up) = (held.x.follow(event.client_x), held.y.follow(event.client_y))
-  editor.drag(effect => pull(edit effect, grip, right, up))
+
+  // Pulling down starts from where the handle is drawn, so that it stays under the pointer.
+  rise = if up < 0 { up - held.beyond } else { up }
+  editor.drag(effect => pull(edit effect, grip, right, rise))
 }
 
 fn let_go(event: PointerEvent, is_canceled: Bool) {
