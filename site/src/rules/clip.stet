@@ -41,7 +41,8 @@ pub fn Clip.steady(start: Frame, end: Frame, rate: Rate) -> Clip {
   Clip { start, end, keys: [Key { frame: start, rate }] }
 }
 
-// The rate follows a straight line from each keyframe to the next, and is level outside them.
+// The rate follows a straight line from each keyframe to the next, and is level outside them. It's
+// a whole number, which is rounded toward the earlier keyframe's.
 pub fn Clip.rate_at(self, frame: Int) -> Rate {
   spec last = @keys[@keys.size - 1]
   claim if frame < @keys[0].frame { result == @keys[0].rate }
@@ -50,7 +51,13 @@ pub fn Clip.rate_at(self, frame: Int) -> Rate {
     (from, to) = (@keys[later - 1], @keys[later])
     span = to.frame - from.frame
     on_the_line = from.rate * (to.frame - frame) + to.rate * (frame - from.frame)
-    if from.frame <= frame < to.frame { (result * span - on_the_line).abs() < span }
+    lag = if to.rate >= from.rate {
+      on_the_line - result * span
+    } else {
+      result * span - on_the_line
+    }
+
+    if from.frame <= frame < to.frame { 0 <= lag < span }
   }
 
   next = @keys.find_where(key => key.frame > frame) else return @keys[@keys.size - 1].rate

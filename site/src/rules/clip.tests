@@ -41,6 +41,14 @@ test "a ramp emits the area under it" {
   expect ramp().births().size == 59
 }
 
+test "a slow ramp rises and falls in whole steps" {
+  // The area under each line is 5. README.md asks the owner whether that's what should be sent out.
+  (from, to, frames) = each((0, 2, "150 210 270"), (2, 0, "0 30 60 90 120 150 210 270"))
+
+  keys = [Key { frame: 0, rate: from }, Key { frame: 300, rate: to }]
+  expect Clip { start: 0, end: 300, keys }.births().map(it => "{it.frame}").join(" ") == frames
+}
+
 test "the count is the number of births, after any edits" (edits: List<Edit>) {
   clip = edited(edits)
   expect clip.birth_count() == clip.births().size

@@ -10,6 +10,7 @@ pub data Sprite { look: Look, position: Point, tail: Point, angle: F64, opacity:
 // This is given no earlier frame and no other particle, so neither can affect what's drawn.
 pub fn pose(particle: Particle, frame: Int) -> Sprite {
   require particle.is_alive_at(frame)
+  claim identical(result.look, particle.look)
   claim never panics
 
   age = frame - particle.born
