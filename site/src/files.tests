@@ -29,6 +29,22 @@ test "an effect that's saved opens in another browser" {
   expect alive(other) == ["120", "100"]
 }
 
+test "a file's own text opens, and not just what this version of the page writes" {
+  tab = open_effect(drizzle_and_blast())
+  text = [
+    `{"name":"Test","seconds":3,"limit":100,"emitters":[{"id":0,"name":"Emitter 0","importance":3,`,
+    `"seed":0,"clip":{"start":0,"end":2,"keys":[{"frame":0,"rate":60}]},"source":{"x":320,`,
+    `"y":180,"width":0,"height":0,"direction":0,"spread":360},"spray":{"shape":"coin",`,
+    `"palette":"gold","size":10,"life":{"low":30,"high":30},"speed":{"low":60,"high":60},`,
+    `"gravity":0,"drag":0,"sway":0},"bursts":[{"count":2,"spray":{"shape":"coin",`,
+    `"palette":"gold","size":10,"life":{"low":9,"high":9},"speed":{"low":60,"high":60}},`,
+    `"keeps_color":true}],"is_muted":false}]}`,
+  ]
+
+  drop(tab, text.join(""))
+  expect saved_effect(tab) == effect_of([plain_emitter(0, end: 2, bursts: [plain_burst(2, 9)])])
+}
+
 test "a file that's damaged or too heavy is refused, and the effect stays" {
   set_time_limit(120s)
   tab = open_effect(drizzle_and_blast())
