@@ -45,11 +45,12 @@ test "a file's own text opens, and not just what this version of the page writes
   expect saved_effect(tab) == effect_of([plain_emitter(0, end: 2, bursts: [plain_burst(2, 9)])])
 }
 
-test "a file that's damaged or too heavy is refused, and the effect stays" {
+test "a file that's damaged, or too heavy for any cut, is refused, and the effect stays" {
   set_time_limit(120s)
   tab = open_effect(drizzle_and_blast())
   good = json.encode(drizzle_and_blast())
-  heavy = effect_of([plain_emitter(0, rate: 1200, bursts: [plain_burst(60, 9)])])
+  heavy =
+    effect_of([plain_emitter(0, rate: 1200, bursts: [plain_burst(60, 9), plain_burst(60, 9)])])
   drop(
     tab,
     each("", good.first_bytes(90), good.replace(`"end":65`, `"end":60`), json.encode(heavy)),

@@ -1,5 +1,3 @@
-import ./effect { Effect }
-
 fn numbered(limit: Int) -> Effect { Effect { ..Sample.blank.effect(), limit } }
 
 fn limits_after(effects: [Effect]) -> List<Int> {

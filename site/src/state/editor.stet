@@ -2,25 +2,35 @@
 //
 // While a slider or a clip is held, its changes go into a draft, which the page shows at once.
 // Letting go commits the draft as one step to undo, and saves it.
+import json
 import storage
 import extra/undo { History }
 import widgets/toasts
 import ../rules/effect { Effect, Workable, max_particles }
+import ../rules/fitting { fitted }
 import ../rules/samples { Sample }
 
+// A save that no cut would fit counts as unreadable, so that its text is set aside and not erased.
+fn read_save(text: Str) -> Effect? {
+  effect = try json.try_decode<Effect>(text)
+  if fitted(effect) is none { none } else { effect }
+}
+
 // Only `:unsent` outlasts a browser that's killed.
-live saved = storage.slot<Workable>(
+live saved = storage.slot<Effect>(
   "effect",
   Sample.victory.effect(),
+  from_text: read_save,
   area: :unsent,
   on.outside_change: follow_another_tab(),
 )
 
 // Earlier versions of the page saved in `:local`, and what they left stands in until an edit.
-live saved_earlier = storage.slot<Workable>("effect", Sample.victory.effect())
+live saved_earlier = storage.slot<Effect>("effect", Sample.victory.effect(), from_text: read_save)
 live has_a_save = @saved.found is not none or @saved.is_unreadable
+live newest_save = if @has_a_save { @saved.value } else { @saved_earlier.value }
 
-pub var committed: Effect = if @has_a_save { @saved.value } else { @saved_earlier.value }
+pub var committed: Effect = fitted(@newest_save) else panic("read_save let it through")
 var draft: Effect? = none
 var history = History<Effect>.new(max_steps: 200)
 
@@ -87,9 +97,22 @@ pub fn redo() {
 // The history is cleared, or Undo here would erase the other tab's work. If the saved copy has been
 // erased or damaged, this tab's may be the only one left, so it stays.
 fn follow_another_tab() {
-  @committed = @saved.found else return
+  theirs = @saved.found else return
+  @committed = fitted(theirs) else return
   drop_draft()
   @history.clear()
+  say_if_trimmed(theirs)
+}
+
+// The artist may not be looking when an effect is opened, so this notice stays until it's closed.
+pub fn say_if_trimmed(original: Effect) {
+  if Workable.of(original) is not none { return }
+  most = max_particles.with_commas()
+  toasts.show(
+    "“{original.title()}” had over {most} particles, so its clips were trimmed to fit.",
+    kind: :warning,
+    duration: 0s,
+  )
 }
 
 // A slider that's held past what fits is refused many times, and one notice is enough.
@@ -101,7 +124,8 @@ action say_too_many() {
   await sleep(5s)
 }
 
-task report_unreadable_save {
+task report_on_the_save {
+  say_if_trimmed(@newest_save)
   if @saved.is_unreadable or (not @has_a_save and @saved_earlier.is_unreadable) {
     toasts.show(
       "Your saved effect couldn't be read, so this is a sample.",

@@ -3,8 +3,9 @@ import browser
 import json
 import storage
 import widgets/toasts
-import ../rules/effect { Effect, Workable }
+import ../rules/effect { Effect }
 import ../rules/export
+import ../rules/fitting { fitted }
 import ../rules/shelf { Shelf }
 import ./editor
 import ./playhead
@@ -17,30 +18,37 @@ const max_file_size = 1_000_000
 live shelf = storage.slot("shelf", Shelf {}, area: :unsent)
 pub live replaced = @shelf.value.effects
 
-fn read_effect(text: Str) -> Workable? {
-  var effect: Effect = try json.try_decode<Workable>(text)
+fn read_effect(text: Str) -> Effect? {
+  var effect = try json.try_decode<Effect>(text)
 
   // A file that was written by hand may have a clip beyond the end, where nobody could reach it.
-  // Bringing that in can add particles, so they're counted again.
   effect.set_seconds(effect.seconds)
-  Workable.of(effect)
+  effect
 }
 
-pub fn open(opened: Effect) {
+pub fn open(effect: Effect) { open_or_refuse(effect, "“{effect.title()}”") }
+
+pub action open_file(file: File) {
+  queue if running
+
+  text = if Files.size(file) <= max_file_size { await Files.read_text(file) } else { none }
+  effect = read_effect(text else "") else return refuse(Files.name(file))
+  open_or_refuse(effect, Files.name(file))
+}
+
+fn open_or_refuse(original: Effect, name: Str) {
+  opened = fitted(original) else return refuse(name)
   outgoing = copy editor.current
   @shelf.change(it => it.put(copy outgoing))
   editor.change(effect => effect = copy opened)
   selection.clear()
   playhead.start_over()
   toasts.show("Opened “{opened.name}”. Undo or the Samples menu brings back what was here.")
+  editor.say_if_trimmed(original)
 }
 
-pub action open_file(file: File) {
-  queue if running
-
-  text = if Files.size(file) <= max_file_size { await Files.read_text(file) } else { none }
-  if read_effect(text else "") is some(effect) { return open(effect) }
-  toasts.show("{Files.name(file)} isn't an effect that this editor can open.", kind: :error)
+fn refuse(name: Str) {
+  toasts.show("{name} isn't an effect that this editor can open.", kind: :error)
 }
 
 pub fn download_effect() { download(json.encode(editor.current), "effect") }
