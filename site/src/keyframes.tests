@@ -1,5 +1,6 @@
 import test_tabs { BrowserTab, css }
 import ./pages { alive, drizzle_and_blast, enter, open_effect, place_in, pull, saved_effect }
+import ./rules/clip { Clip, Key }
 
 with test_tabs
 
@@ -21,6 +22,13 @@ test "a double click adds a keyframe, and dragging it down ramps the rate" {
   expect tab.attribute(css("#track-0 .clip svg"), "viewBox") == "0 0 120 75"
   expect place_in(tab, css("#track-0 .keys"), "Keyframe 1 of Drizzle", 180, 75) == (0.0, 60.0)
   expect place_in(tab, css("#track-0 .keys"), "Keyframe 2 of Drizzle", 180, 75) == (40.0, 0.0)
+}
+
+test "a slow ramp's line stays where it was when its clip is trimmed" {
+  var effect = drizzle_and_blast()
+  keys = [Key { frame: 0, rate: 0 }, Key { frame: 120, rate: 2 }]
+  effect.emitters[0].clip = Clip { start: 30, end: 105, keys }
+  expect open_effect(effect).attribute(css("#track-0 polyline"), "points") == "30,0.5 105,1.75"
 }
 
 test "sliding a keyframe along with an unsteady hand leaves its rate alone" {

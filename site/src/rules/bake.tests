@@ -1,3 +1,4 @@
+import ./clip { Key }
 import ./effect { Source }
 import ./helpers { effect_of, plain_burst, plain_emitter }
 import ./spray { Lives, Speeds }
@@ -64,6 +65,15 @@ test "trimming or moving a clip leaves its particles' paths alone, but a new see
   expect flights(effect_of([emitter]), 1) == whole[20..]
   emitter.seed += 1
   expect flights(effect_of([emitter]), 1).all(flight => not whole.has(flight))
+}
+
+test "a slow ramp that's trimmed sends the rest of its particles on the same paths" {
+  var effect = Effect { ..effect_of([plain_emitter(1, end: 300)]), seconds: 5 }
+  effect.emitters[0].clip.keys = [Key { frame: 0, rate: 0 }, Key { frame: 300, rate: 2 }]
+  whole = flights(effect, 1)
+  effect.emitters[0].clip.trim_start(150)
+  expect bake(effect).particles.map(it => Int(it.born)) == [189, 232, 268]
+  expect flights(effect, 1) == whole[2..]
 }
 
 // Where the emitter's first particle is after some frames, measured from where it started.

@@ -37,16 +37,25 @@ test "a steady clip spaces its particles evenly, from its first frame" {
 }
 
 test "a ramp emits the area under it" {
-  // The slope gives 0 + 3 + … + 117 = 2340, and the ten level frames 1200, in sixtieths.
-  expect ramp().births().size == 59
+  // The slope gives 40 and the ten level frames 20.
+  expect ramp().births().size == 60
 }
 
-test "a slow ramp rises and falls in whole steps" {
-  // The area under each line is 5. README.md asks the owner whether that's what should be sent out.
-  (from, to, frames) = each((0, 2, "150 210 270"), (2, 0, "0 30 60 90 120 150 210 270"))
+fn sloped(from: Rate, to: Rate, end: Frame) -> Clip {
+  Clip { start: 0, end, keys: [Key { frame: 0, rate: from }, Key { frame: end, rate: to }] }
+}
 
-  keys = [Key { frame: 0, rate: from }, Key { frame: 300, rate: to }]
-  expect Clip { start: 0, end: 300, keys }.births().map(it => "{it.frame}").join(" ") == frames
+fn birth_frames(clip: Clip) -> List<Int> { clip.births().map(birth => Int(birth.frame)) }
+
+test "a slow ramp sends what its line shows" {
+  expect birth_frames(sloped(0, 2, 300)) == [0, 134, 189, 232, 268]
+  expect birth_frames(sloped(2, 0, 300)) == [0, 31, 67, 110, 165]
+  expect birth_frames(sloped(0, 1, 300)) == [0, 189, 268]
+  expect birth_frames(Clip.steady(0, 300, 2)) == List.filled_by(10, number => 30 * number)
+}
+
+test "a steep ramp sends no more than its line shows" {
+  expect sloped(600, 0, 30).births().size == 150
 }
 
 test "the count is the number of births, after any edits" (edits: List<Edit>) {
