@@ -67,20 +67,55 @@ pub fn Clip.rate_at(self, frame: Int) -> Rate {
   before.rate + climb / (after.frame - before.frame)
 }
 
-// The area under the rate, from the first keyframe up to this frame.
-spec fn Clip.area_before(self, frame: Int) -> Int {
-  require frame <= max_frames
+// A number of particles, with no rounding.
+spec data Area { top: Int, bottom: Int }
 
-  first = @keys[0]
-  if frame <= first.frame { return (frame - first.frame) * first.rate }
-  range_list(first.frame, frame).sum(earlier => @rate_at(earlier))
+spec fn Area.rounded_up(self) -> Int {
+  require @bottom > 0
+
+  @top.ceil_div(@bottom)
 }
 
-// How many particles are born on this frame. Over a second, that adds up to the rate.
+// The area under the line, from the first keyframe up to this frame. It's negative before that
+// keyframe. A stretch's area is its width times the mean of the rates at its two ends.
+spec fn Clip.area_before(self, frame: Int) -> Area {
+  claim result.bottom > 0
+
+  next = @keys.find_where(key => key.frame > frame) else @keys.size
+  from = @keys[max(next - 1, 0)]
+  twice_earlier = range_list(1, max(next, 1)).sum(later => {
+    (@keys[later - 1].rate + @keys[later].rate) * (@keys[later].frame - @keys[later - 1].frame)
+  })
+
+  width = frame - from.frame
+  if next == 0 or next == @keys.size {
+    return Area { top: twice_earlier + 2 * from.rate * width, bottom: 2 * frames_per_second }
+  }
+
+  to = @keys[next]
+  span = to.frame - from.frame
+  on_the_line = from.rate * (to.frame - frame) + to.rate * width
+  Area {
+    top: twice_earlier * span + (from.rate * span + on_the_line) * width,
+    bottom: 2 * frames_per_second * span,
+  }
+}
+
+// How many particles are born on this frame.
 pub spec fn Clip.due(self, frame: Int) -> Int {
   if not @start <= frame < @end { return 0 }
-  @area_before(frame + 1).ceil_div(frames_per_second)
-    - @area_before(frame).ceil_div(frames_per_second)
+  @area_before(frame + 1).rounded_up() - @area_before(frame).rounded_up()
+}
+
+// Over any stretch of a clip, what it sends is less than one particle from the area there.
+pub proof fn sends_its_area(clip: Clip, from: Int, to: Int) {
+  require clip.start <= from <= to <= clip.end
+
+  spec sent = clip.births().count(birth => from <= birth.frame < to)
+  spec early = clip.area_before(from)
+  spec late = clip.area_before(to)
+  spec one = early.bottom * late.bottom
+  claim -one < sent * one - (late.top * early.bottom - early.top * late.bottom) < one
 }
 
 // Each frame adds its rate to a running total, and a particle is born as the total passes each
@@ -90,7 +125,6 @@ pub fn Clip.births(self) -> List<Birth> {
 
   var births = List<Birth>(), total = @total_before(@start)
   for frame in @start..@end {
-    invariant total == @area_before(frame)
     invariant every other: Int {
       births.count(birth => birth.frame == other) == if other < frame { @due(other) } else { 0 }
     }
@@ -119,8 +153,6 @@ pub fn Clip.birth_count(self) -> Int {
 
 // The total is zero at the first keyframe, and negative before it.
 fn Clip.total_before(self, frame: Frame) -> Int {
-  claim result == @area_before(frame)
-
   first = @keys[0]
   if frame <= first.frame { return (frame - first.frame) * first.rate }
   var total = 0

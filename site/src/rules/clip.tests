@@ -58,6 +58,43 @@ test "a steep ramp sends no more than its line shows" {
   expect sloped(600, 0, 30).births().size == 150
 }
 
+// The line's height, as an artist would read it off the track.
+fn height_at(clip: Clip, time: F64) -> F64 {
+  before = clip.keys.last_where(key => F64(key.frame) <= time) else return F64(clip.keys[0].rate)
+  after = clip.keys.first_where(key => F64(key.frame) > time) else return F64(before.rate)
+  along = (time - F64(before.frame)) / F64(after.frame - before.frame)
+  F64(before.rate) * (1.0 - along) + F64(after.rate) * along
+}
+
+test "a clip has always sent the area under its line, rounded up" (
+  points: List<Key>,
+  start: Frame,
+  is_slow: Bool,
+) {
+  var keys = List<Key>()
+  for point in points.sorted_by(key => key.frame) {
+    if keys.size == max_keys or keys.last()?.frame == point.frame { continue }
+    keys.push(Key { ..point, rate: if is_slow { point.rate % 4 } else { point.rate } })
+  }
+
+  if keys.is_empty() { return }
+  clip = Clip { start: min(start, max_frames - 1), end: max_frames, keys }
+  frames = birth_frames(clip)
+
+  // A frame's mean rate is the one at its middle.
+  var area = 0.0
+  for frame in keys[0].frame..clip.start { area += height_at(clip, F64(frame) + 0.5) / 60.0 }
+  for frame in clip.start..keys[0].frame { area -= F64(keys[0].rate) / 60.0 }
+
+  // A true area that isn't whole is at least 1 / 216,000 from it, so this only undoes float error.
+  slack = 1e-7
+  before = (area - slack).ceil()
+  for frame in clip.start..clip.end {
+    area += height_at(clip, F64(frame) + 0.5) / 60.0
+    expect before + F64(frames.partition_point(born => born <= frame)) == (area - slack).ceil()
+  }
+}
+
 test "the count is the number of births, after any edits" (edits: List<Edit>) {
   clip = edited(edits)
   expect clip.birth_count() == clip.births().size
