@@ -2,6 +2,7 @@
 import json
 import test_tabs { BrowserTab, css, open_blank_tab, open_tab, role, wait }
 import ./pages { drizzle_and_blast, enter, open_effect, saved_effect }
+import ./rules/clip { Key }
 import ./rules/effect { Effect }
 import ./rules/helpers { effect_of, plain_burst, plain_emitter }
 
@@ -56,6 +57,22 @@ test "an effect with too many particles opens trimmed, says so, and can be edite
   expect tab.value("Ends at") == "80" and tab.count(css(".toast"), showing: trimmed) == 1
   enter(tab, "Particle limit", "70")
   expect saved_effect(tab) == Effect { ..rockets(80, 6), limit: 70 }
+}
+
+test "a ramp that used to fit, when it sent fewer than its line shows, isn't lost" {
+  set_time_limit(120s)
+  var emitter = plain_emitter(0, end: 600, bursts: [plain_burst(50, 2), plain_burst(50, 2)])
+  emitter.clip.keys = [Key { frame: 0, rate: 0 }, Key { frame: 600, rate: 3 }]
+  way = each(Way.all)
+  tab = open_by(way, json.encode(Effect { ..effect_of([emitter]), seconds: 10 }))
+  expect tab.value("Ends at") == "513" and tab.count(css(".toast"), showing: trimmed) == 1
+
+  enter(tab, "Particle limit", "70")
+  clip = saved_effect(tab).emitters[0].clip
+  expect clip.keys == emitter.clip.keys and clip.births().size == 11
+  if way == :shelf {
+    expect shelved(tab) == ["Back to “Newer”", "Back to “Test”", "Back to “Older”"]
+  }
 }
 
 test "an effect that fits opens whole, with no word of trimming" {

@@ -1,6 +1,7 @@
 // A clip says when an emitter runs, and how fast. It works like a clip of film: trimming hides a
 // part of it and leaves the rest as it was, and moving it takes its keyframes along.
 import json { Json }
+import ./area { area_before, area_never_shrinks, area_on_ramp, parts_up_to }
 
 pub const frames_per_second = 60
 pub const max_frames = 600
@@ -41,9 +42,22 @@ pub fn Clip.steady(start: Frame, end: Frame, rate: Rate) -> Clip {
   Clip { start, end, keys: [Key { frame: start, rate }] }
 }
 
-// The rate follows a straight line from each keyframe to the next, and is level outside them. It's
-// a whole number, which is rounded toward the earlier keyframe's.
-pub fn Clip.rate_at(self, frame: Int) -> Rate {
+// The rate follows a straight line from each keyframe to the next, and is level outside them.
+pub fn Clip.rate_at(self, frame: Int) -> F64 {
+  (before, after) = @keys_around(frame)
+  if before == after { return F64(before.rate) }
+  climb = (after.rate - before.rate) * (frame - before.frame)
+  F64(before.rate) + F64(climb) / F64(after.frame - before.frame)
+}
+
+// Outside the keyframes, these are both the nearest one.
+fn Clip.keys_around(self, frame: Int) -> (Key, Key) {
+  next = @keys.find_where(key => key.frame > frame) else @keys.size
+  (@keys[max(next - 1, 0)], @keys[min(next, @keys.size - 1)])
+}
+
+// The rate for a new keyframe, which is the line's rounded toward the earlier keyframe's.
+fn Clip.whole_rate_at(self, frame: Int) -> Rate {
   spec last = @keys[@keys.size - 1]
   claim if frame < @keys[0].frame { result == @keys[0].rate }
   claim if frame >= last.frame { result == last.rate }
@@ -60,79 +74,32 @@ pub fn Clip.rate_at(self, frame: Int) -> Rate {
     if from.frame <= frame < to.frame { 0 <= lag < span }
   }
 
-  next = @keys.find_where(key => key.frame > frame) else return @keys[@keys.size - 1].rate
-  if next == 0 { return @keys[0].rate }
-  (before, after) = (@keys[next - 1], @keys[next])
+  (before, after) = @keys_around(frame)
+  if before == after { return before.rate }
   climb = (after.rate - before.rate) * (frame - before.frame)
   before.rate + climb / (after.frame - before.frame)
-}
-
-// A number of particles, with no rounding.
-spec data Area { top: Int, bottom: Int }
-
-spec fn Area.rounded_up(self) -> Int {
-  require @bottom > 0
-
-  @top.ceil_div(@bottom)
-}
-
-// The area under the line, from the first keyframe up to this frame. It's negative before that
-// keyframe. A stretch's area is its width times the mean of the rates at its two ends.
-spec fn Clip.area_before(self, frame: Int) -> Area {
-  claim result.bottom > 0
-
-  next = @keys.find_where(key => key.frame > frame) else @keys.size
-  from = @keys[max(next - 1, 0)]
-  twice_earlier = range_list(1, max(next, 1)).sum(later => {
-    (@keys[later - 1].rate + @keys[later].rate) * (@keys[later].frame - @keys[later - 1].frame)
-  })
-
-  width = frame - from.frame
-  if next == 0 or next == @keys.size {
-    return Area { top: twice_earlier + 2 * from.rate * width, bottom: 2 * frames_per_second }
-  }
-
-  to = @keys[next]
-  span = to.frame - from.frame
-  on_the_line = from.rate * (to.frame - frame) + to.rate * width
-  Area {
-    top: twice_earlier * span + (from.rate * span + on_the_line) * width,
-    bottom: 2 * frames_per_second * span,
-  }
 }
 
 // How many particles are born on this frame.
 pub spec fn Clip.due(self, frame: Int) -> Int {
   if not @start <= frame < @end { return 0 }
-  @area_before(frame + 1).rounded_up() - @area_before(frame).rounded_up()
+  area_before(self, frame + 1).rounded_up() - area_before(self, frame).rounded_up()
 }
 
-// Over any stretch of a clip, what it sends is less than one particle from the area there.
-pub proof fn sends_its_area(clip: Clip, from: Int, to: Int) {
-  require clip.start <= from <= to <= clip.end
-
-  spec sent = clip.births().count(birth => from <= birth.frame < to)
-  spec early = clip.area_before(from)
-  spec late = clip.area_before(to)
-  spec one = early.bottom * late.bottom
-  claim -one < sent * one - (late.top * early.bottom - early.top * late.bottom) < one
-}
-
-// Each frame adds its rate to a running total, and a particle is born as the total passes each
-// multiple of the frame rate.
+// A particle is born as the area passes each whole number.
 pub fn Clip.births(self) -> List<Birth> {
   claim every frame: Int { result.count(birth => birth.frame == frame) == @due(frame) }
 
-  var births = List<Birth>(), total = @total_before(@start)
+  var births = List<Birth>()
   for frame in @start..@end {
     invariant every other: Int {
       births.count(birth => birth.frame == other) == if other < frame { @due(other) } else { 0 }
     }
 
-    first = total.ceil_div(frames_per_second)
-    total += @rate_at(frame)
+    proof area_never_shrinks(self, frame)
+    first = @first_number(frame)
     spec before = births
-    for number in first..total.ceil_div(frames_per_second) {
+    for number in first..@first_number(frame + 1) {
       invariant every other: Int {
         births.count(birth => birth.frame == other)
           == before.count(birth => birth.frame == other)
@@ -146,18 +113,34 @@ pub fn Clip.births(self) -> List<Birth> {
   births
 }
 
-pub fn Clip.birth_count(self) -> Int {
-  @total_before(@end).ceil_div(frames_per_second)
-    - @total_before(@start).ceil_div(frames_per_second)
-}
+pub fn Clip.birth_count(self) -> Int { @first_number(@end) - @first_number(@start) }
 
-// The total is zero at the first keyframe, and negative before it.
-fn Clip.total_before(self, frame: Frame) -> Int {
-  first = @keys[0]
-  if frame <= first.frame { return (frame - first.frame) * first.rate }
-  var total = 0
-  for earlier in first.frame..frame { total += @rate_at(earlier) }
-  total
+// The number of the first particle that's born on this frame or later.
+fn Clip.first_number(self, frame: Frame) -> Int {
+  claim result == area_before(self, frame).rounded_up()
+
+  // Up to a keyframe, the area is a whole number of these parts of a particle.
+  parts = 2 * frames_per_second
+  var total = 0, position = 0
+  while position + 1 < @keys.size and frame >= @keys[position].frame {
+    invariant 0 <= position < @keys.size and total == parts_up_to(self, position)
+    invariant position == 0 or frame >= @keys[position].frame
+
+    (from, to) = (@keys[position], @keys[position + 1])
+    (span, width) = (to.frame - from.frame, frame - from.frame)
+    if width < span {
+      wedge = (to.rate - from.rate) * width * width
+      top = (total + 2 * from.rate * width) * span + wedge
+      prove top == area_on_ramp(self, position, frame).top
+      return top.ceil_div(parts * span)
+    }
+
+    total += (from.rate + to.rate) * span
+    position += 1
+  }
+
+  nearest = @keys[position]
+  (total + 2 * nearest.rate * (frame - nearest.frame)).ceil_div(parts)
 }
 
 pub fn Clip.trim_start(edit self, frame: Int) {
@@ -191,7 +174,7 @@ pub fn Clip.add_key(edit self, frame: Frame) -> Int? {
   if @keys.find_where(key => key.frame == frame) is some(position) { return position }
   if @keys.size == max_keys { return none }
   position = @keys.count(key => key.frame < frame)
-  key = Key { frame, rate: @rate_at(frame) }
+  key = Key { frame, rate: @whole_rate_at(frame) }
   @keys.insert(position, key)
   position
 }

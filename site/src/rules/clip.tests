@@ -27,7 +27,8 @@ fn edited(edits: [Edit]) -> Clip {
 }
 
 test "the rate is level outside the keyframes, and straight between them" {
-  expect [0, 20, 30, 50, 60, 99].map(frame => ramp().rate_at(frame)) == [0, 0, 30, 90, 120, 120]
+  rates = [0, 20, 30, 50, 60, 99].map(frame => ramp().rate_at(frame))
+  expect rates == [0.0, 0.0, 30.0, 90.0, 120.0, 120.0]
 }
 
 test "a steady clip spaces its particles evenly, from its first frame" {
