@@ -1,6 +1,8 @@
 import ./bake { bake }
-import ./effect { Emitter }
+import ./census { Tally }
+import ./effect { Effect, Emitter, Seconds }
 import ./helpers { Sketch, effect_of, plain_burst, plain_emitter, sketched }
+import ./pair { Pair }
 
 // The frames on which an emitter's surviving particles are born.
 fn survivors(emitters: List<Emitter>, limit: Limit, id: Int) -> List<Int> {
@@ -69,8 +71,26 @@ test "a burst is thinned all around its ring, and isn't cut to an arc" {
   for sixth in is_kept[1..].chunks(10) { expect 2 <= sixth.count(kept => kept) <= 5 }
 }
 
-test "among equals, a rocket gets room before particles that lead to nothing" {
-  rockets = plain_emitter(0, end: 10, life: 20, bursts: [plain_burst(30, 1)])
-  drizzle = plain_emitter(1, end: 10, rate: 600, life: 10)
-  expect survivors([rockets, drizzle], 40, 0).count(born => born < 10) == 10
+// How many points apart two tracks' "% kept" are, at worst, whichever of them is first.
+fn gap(one: Emitter, other: Emitter, seconds: Seconds, limit: Limit) -> Int {
+  var widest = 0
+  for order in [[one, other], [other, one]] {
+    lighter = Pair.of(Effect { ..effect_of(order.list()), seconds, limit }).lighter
+    shares = order.map(it => Tally.of(lighter, emitter: it.id).percent_kept())
+    widest = max(widest, (shares[0] - shares[1]).abs())
+  }
+
+  widest
+}
+
+test "of two like streams, the one that bursts keeps no larger a share" {
+  (rate, burst, limit) = each((100, plain_burst(8, 5), 100), (60, plain_burst(26, 2), 60))
+  plain = plain_emitter(0, rate: rate, life: 60)
+  expect gap(plain, plain_emitter(1, rate: rate, life: 60, bursts: [burst]), 5, limit) <= 15
+}
+
+test "slow rockets keep about the same share as a dense stream" {
+  stream = plain_emitter(0, end: 480, rate: 300, life: 60)
+  rockets = plain_emitter(1, end: 480, rate: 12, life: 30, bursts: [plain_burst(26, 60)])
+  expect gap(stream, rockets, 10, each(160, 320, 480)) <= 15
 }
