@@ -1,7 +1,7 @@
 import ./bake { bake }
 import ./census { Tally }
-import ./effect { Effect, Emitter, Seconds }
-import ./helpers { Sketch, effect_of, plain_burst, plain_emitter, sketched }
+import ./effect { BurstSize, Effect, Emitter, Seconds, Seed, family_size }
+import ./helpers { Few, Sketch, effect_of, plain_burst, plain_emitter, sketched }
 import ./pair { Pair }
 
 // The frames on which an emitter's surviving particles are born.
@@ -93,4 +93,43 @@ test "slow rockets keep about the same share as a dense stream" {
   stream = plain_emitter(0, end: 480, rate: 300, life: 60)
   rockets = plain_emitter(1, end: 480, rate: 12, life: 30, bursts: [plain_burst(26, 60)])
   expect gap(stream, rockets, 10, each(160, 320, 480)) <= 15
+}
+
+type Percent = Int where 0 <= it <= 100
+type Stream = Int where 60 <= it <= 120
+
+// A dense stream whose generations all live as long, so that they meet the same crowd. Its bursts
+// are small beside that crowd, and so leave no great gaps for another emitter to fill.
+fn long_stream(id: Int, seed: Seed, rate: Stream, burst: (Few, Bool)?) -> Emitter {
+  var emitter = Emitter { ..plain_emitter(id, end: 480, rate: rate, life: 40), seed }
+  (count, bursts_again) = burst else return emitter
+  emitter.bursts.push(plain_burst(count, 40))
+  if bursts_again { emitter.bursts.push(plain_burst(2, 40)) }
+  emitter
+}
+
+test "equals in one long crowd keep about the same share, whatever their bursts" (
+  seeds: (Seed, Seed),
+  rates: (Stream, Stream),
+  bursts: ((Few, Bool)?, (Few, Bool)?),
+  room: Percent,
+) {
+  set_time_limit(120s)
+  one = long_stream(0, seeds.0, rates.0, bursts.0)
+  other = long_stream(1, seeds.1, rates.1, bursts.1)
+  peak = (rates.0 * family_size(one.bursts) + rates.1 * family_size(other.bursts)) * 40 / 60
+  expect gap(one, other, 10, peak * room / 100) <= 15
+}
+
+// With so few, whole rockets are too coarse a measure.
+test "a few rockets keep about the same share as a flash that's as long as their sparks" (
+  seed: Seed,
+  rockets: Few,
+  sparks: BurstSize,
+  room: Percent,
+) {
+  count = max(sparks, 20)
+  volley = plain_emitter(0, end: 1, rate: 60 * rockets, life: 10, bursts: [plain_burst(count, 30)])
+  flash = plain_emitter(1, start: 10, end: 15, rate: 1200)
+  expect gap(Emitter { ..volley, seed }, flash, 3, (rockets * count + 100) * room / 100) <= 10
 }
