@@ -2,8 +2,9 @@
 import math { tau }
 import ./clip { Birth, Frame, max_frames }
 import ./dice { Dice }
-import ./effect { Burst, Effect, Emitter, family_size, ids_differ, max_bursts }
+import ./effect { Burst, Effect, Emitter, ids_differ, max_bursts }
 import ./flight { Flight, Point, seconds_in }
+import ./ranks { Ranks, all_ranks }
 import ./recipe { belongs, born_on, children, comes_from, due, founders, is_complete, obeys }
 import ./spray { Spray }
 import ./swarm { Look, Particle, Swarm }
@@ -51,6 +52,7 @@ fn add_emitter(edit swarm: Swarm, emitter: Emitter, length: Frame) {
   }
 
   births = emitter.clip.births()
+  ranks = all_ranks.deal(births.size, (births.first()?.number else 0) +% emitter.seed)
   for done, birth in births {
     invariant every source: Int {
       every frame: Int {
@@ -66,7 +68,7 @@ fn add_emitter(edit swarm: Swarm, emitter: Emitter, length: Frame) {
 
     if birth.frame >= length { continue }
     dice = Dice(emitter.seed).branch(birth.number)
-    add_family(edit swarm, emitted(emitter, birth, dice), emitter, dice, length)
+    add_family(edit swarm, emitted(emitter, birth, ranks[done], dice), emitter, dice, length)
   }
 }
 
@@ -103,6 +105,7 @@ fn add_family(edit swarm: Swarm, particle: Particle, emitter: Emitter, dice: Dic
   id = swarm.add(particle)
   bursts = emitter.bursts[particle.generation..]
   if bursts.is_empty() or particle.dies >= length { return }
+  ranks = particle.ranks.deal(bursts[0].count, emitter.seed)
   for number in 0..bursts[0].count {
     invariant identical(swarm.particles[id], particle) and children(swarm.particles, id) == number
     invariant every member in id + 1..swarm.particles.size {
@@ -110,12 +113,12 @@ fn add_family(edit swarm: Swarm, particle: Particle, emitter: Emitter, dice: Dic
     }
 
     own_dice = dice.branch(number)
-    child = spawned(particle, id, bursts, number, own_dice)
+    child = spawned(particle, id, bursts, number, ranks[number], own_dice)
     add_family(edit swarm, child, emitter, own_dice, length)
   }
 }
 
-fn emitted(emitter: Emitter, birth: Birth, own_dice: Dice) -> Particle {
+fn emitted(emitter: Emitter, birth: Birth, ranks: Ranks, own_dice: Dice) -> Particle {
   claim result.parent is none and result.generation == 0 and result.born == birth.frame
   claim comes_from(result, emitter)
 
@@ -127,7 +130,7 @@ fn emitted(emitter: Emitter, birth: Birth, own_dice: Dice) -> Particle {
   Particle {
     emitter: emitter.id,
     importance: emitter.importance,
-    rank: rank_of(birth.number +% emitter.seed, emitter.bursts),
+    ranks,
     parent: none,
     generation: 0,
     born: birth.frame,
@@ -143,9 +146,11 @@ fn spawned(
   parent_id: Size,
   bursts: [Burst],
   number: Int,
+  ranks: Ranks,
   own_dice: Dice,
 ) -> Particle {
   proved require 1 <= bursts.size <= max_bursts - parent.generation and parent.dies < max_frames
+  proved require ranks.start >= parent.ranks.start
   claim result.parent == parent_id and result.follows(parent) and obeys(result, bursts[0].spray)
 
   var dice = own_dice
@@ -157,7 +162,7 @@ fn spawned(
   Particle {
     emitter: parent.emitter,
     importance: parent.importance,
-    rank: max(parent.rank, rank_of(number +% Int(parent.rank), bursts[1..])),
+    ranks,
     parent: parent_id,
     generation: parent.generation + 1,
     born: parent.dies,
@@ -165,15 +170,6 @@ fn spawned(
     flight: launch(burst.spray, start, angle, edit dice),
     look,
   }
-}
-
-// Stepping by the golden ratio spreads the low ranks evenly, so a thinned stream or ring has no
-// clumps or holes. A particle that leads to many others ranks lower, since they all depend on it.
-fn rank_of(number: Int, bursts: [Burst]) -> u16 {
-  proved require bursts.size <= max_bursts
-  claim never panics
-
-  u16((u16.wrap(number) *% 40_503) / family_size(bursts))
 }
 
 fn launch(spray: Spray, start: Point, angle: F64, edit dice: Dice) -> Flight {

@@ -99,7 +99,7 @@ fn turns(particles: [Particle]) -> List<Int> {
 }
 
 fn place(particles: [Particle], id: Int) -> (Int, Int, Int) {
-  (-particles[id].importance, Int(particles[id].rank), id)
+  (-particles[id].importance, particles[id].ranks.start, id)
 }
 
 proof fn keeping_adds_one(particles: [Particle], is_kept: [Bool], id: Int) {

@@ -95,6 +95,22 @@ test "slow rockets keep about the same share as a dense stream" {
   expect gap(stream, rockets, 10, each(160, 320, 480)) <= 15
 }
 
+// README.md gives these figures as the limit of sharing.
+test "short-lived particles keep more than their equals, by filling the gaps between bursts" {
+  stream = plain_emitter(0, end: 240, rate: 600, life: 10)
+  rockets = plain_emitter(1, end: 240, rate: 12, life: 30, bursts: [plain_burst(26, 60)])
+  lighter = Pair.of(Effect { ..effect_of([stream, rockets]), seconds: 5, limit: 200 }).lighter
+  expect [0, 1].map(id => Tally.of(lighter, emitter: id).percent_kept()) == [64, 43]
+}
+
+test "rockets are thinned evenly along their stream, and those that stay keep their bursts" {
+  rockets = plain_emitter(0, life: 60, bursts: [plain_burst(10, 60)])
+  frames = survivors([rockets], 200, 0).filter(born => born >= 60)
+  bursts = Set.of(frames).keys()
+  expect frames.size == 200 and bursts.size <= 21
+  for later in 1..bursts.size { expect bursts[later] - bursts[later - 1] <= 5 }
+}
+
 type Percent = Int where 0 <= it <= 100
 type Stream = Int where 60 <= it <= 120
 

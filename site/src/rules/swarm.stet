@@ -2,6 +2,7 @@
 import ./clip { max_frames }
 import ./effect { EmitterId, Importance }
 import ./flight { Flight, seconds_in }
+import ./ranks { Ranks }
 import ./spray { Shape, max_life }
 
 // A particle that's born on the last frame can live until this one.
@@ -11,12 +12,11 @@ pub type Time = Int where 0 <= it <= horizon
 
 pub data Look { shape: Shape, color: Literal, size: F64 }
 
-// Among particles that are equally important, those of lower rank get room first. Generation 0 is
-// an emitter's own particles, and 1 is their bursts.
+// Generation 0 is an emitter's own particles, and 1 is their bursts.
 pub data Particle {
   emitter: EmitterId,
   importance: Importance,
-  rank: u16,
+  ranks: Ranks,
   parent: Size?,
   generation: Size,
   born: Time,
@@ -34,7 +34,7 @@ pub spec fn Particle.follows(self, parent: Particle) -> Bool {
     and @born == parent.dies
     and identical(@flight.start, parent.flight.position(seconds_in(parent.dies - parent.born)))
     and @importance == parent.importance
-    and @rank >= parent.rank
+    and @ranks.start >= parent.ranks.start
 }
 
 // Every particle of a burst names its parent, which is one of the earlier particles.
