@@ -67,3 +67,16 @@ test "the keyframe that the arrow keys move is the one that Delete removes" {
   tab.press("delete")
   expect drizzle_keys(tab) == [(64, 60)]
 }
+
+test "after a new keyframe is undone, Delete removes no other" {
+  var effect = drizzle_and_blast()
+  effect.emitters[0].clip.keys.push(Key { frame: 100, rate: 60 })
+  tab = open_effect(effect)
+  enter(tab, "Frame", "50")
+  tab.click("Add a keyframe at the playhead")
+  expect tab.count(css(".chosen")) == 2
+  tab.click("Undo")
+  expect tab.count(css(".chosen")) == 0
+  tab.press("delete")
+  expect drizzle_keys(tab) == [(0, 60), (100, 60)]
+}
