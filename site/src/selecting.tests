@@ -1,5 +1,8 @@
-import test_tabs { BrowserTab, css }
+import json
+import test_tabs { BrowserTab, css, wait }
 import ./pages { drizzle_and_blast, open_effect }
+import ./rules/clip { Key }
+import ./rules/effect { Effect }
 import ./rules/helpers { effect_of, plain_emitter }
 
 with test_tabs
@@ -67,4 +70,64 @@ test "an emitter stays selected while any track is muted or moved, and when that
   expect tab.value("Emitter name") == "Emitter {id}"
   tab.click("Undo")
   expect tab.value("Emitter name") == "Emitter {id}"
+}
+
+// Each keyframe is known by its rate, which no other has.
+fn keyed(points: [(Int, Int)]) -> Effect {
+  var effect = effect_of([plain_emitter(0, end: 120)])
+  effect.emitters[0].clip.keys = points.map(((frame, rate)) => Key { frame, rate })
+  effect
+}
+
+fn with_three_keys() -> Effect { keyed([(10, 10), (50, 20), (90, 30)]) }
+
+// Each of these is one step from those three keyframes. The last two have another emitter's.
+fn one_step_away() -> List<Effect> {
+  var moved = with_three_keys(), stranger = keyed([(10, 11), (50, 21), (90, 31)])
+  moved.emitters[0].clip.move_by(40, 180)
+  stranger.emitters[0].seed = 77
+  [
+    keyed([(0, 5), (10, 10), (50, 20), (90, 30)]),
+    keyed([(10, 10), (50, 20), (70, 25), (90, 30)]),
+    keyed([(50, 20), (90, 30)]),
+    keyed([(10, 10), (90, 30)]),
+    keyed([(10, 10), (60, 20), (90, 30)]),
+    moved,
+    Effect { ..with_three_keys(), limit: 70 },
+    stranger,
+    effect_of([plain_emitter(1)]),
+  ]
+}
+
+fn rates(tab: BrowserTab) -> List<Text> {
+  List.filled_by(tab.count(css(".key")), at => tab.value("Rate of keyframe {at + 1}"))
+}
+
+test "Undo, Redo or another tab leaves the same keyframe selected, or none if it's gone" {
+  set_time_limit(120s)
+  (other, way) = (each(one_step_away()), each("undo", "redo", "another tab"))
+  tab = open_effect(if way == "undo" { other } else { with_three_keys() })
+  if way != "another tab" {
+    text = json.encode(if way == "undo" { with_three_keys() } else { other })
+    tab.add_file("next.json", "application/json", text.bytes)
+    tab.drop_files(css("main"), ["next.json"])
+    if way == "redo" { tab.click("Undo") }
+  }
+
+  tab.focus("Keyframe 2 of Emitter 0")
+  expect tab.texts(css(".chosen .rate")) == ["20/s"]
+  match way {
+    "undo" => tab.press("ctrl+z")
+    "redo" => tab.press("ctrl+shift+z")
+    else => tab.store(:unsent, "effect", json.encode(other))
+  }
+
+  wait(10ms)
+  before = rates(tab)
+  expect tab.texts(css(".chosen .rate")) == before.filter(it => it == "20").map(it => "{it}/s")
+
+  // A browser gives the focus out again when its window is returned to, which selects a keyframe.
+  expect tab.count(css(".keyframe:focus:not(.chosen)")) == 0
+  tab.press("delete")
+  expect rates(tab) == before.filter(it => it != "20")
 }
