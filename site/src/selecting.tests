@@ -110,7 +110,7 @@ test "Undo, Redo or another tab leaves the same keyframe selected, or none if it
   if way != "another tab" {
     text = json.encode(if way == "undo" { with_three_keys() } else { other })
     tab.add_file("next.json", "application/json", text.bytes)
-    tab.drop_files(css("main"), ["next.json"])
+    tab.type(css("[type=file]"), "next.json")
     if way == "redo" { tab.click("Undo") }
   }
 

@@ -193,3 +193,23 @@ pub fn Clip.move_key(edit self, position: Int, frame: Int, rate: Int) {
 pub fn Clip.remove_key(edit self, position: Int) {
   if @keys.size > 1 and 0 <= position < @keys.size { _ = @keys.remove(position) }
 }
+
+// Where an earlier version's keyframe is in this clip, if it's still here. Keyframes have no names,
+// so one that has changed is only recognized if it moved alone, or along with all the others.
+pub fn Clip.find_key(self, earlier: Clip, position: Int) -> Int? {
+  key = try earlier.keys.get(position)
+  if @keys.size == earlier.keys.size {
+    step = @keys[position].frame - key.frame
+    var moved_alone = true, moved_together = true
+    for at, was in earlier.keys {
+      if at != position and @keys[at] != was { moved_alone = false }
+      if @keys[at].frame != was.frame + step or @keys[at].rate != was.rate {
+        moved_together = false
+      }
+    }
+
+    if moved_alone or moved_together { return position }
+  }
+
+  @keys.find(key)
+}

@@ -10,19 +10,20 @@ type Edit =
   | move_key(u8, i16, i16)
   | remove_key(u8)
 
+fn apply(edit clip: Clip, step: Edit) {
+  match step {
+    :trim_start(frame) => clip.trim_start(frame)
+    :trim_end(frame) => clip.trim_end(frame, max_frames)
+    :move_by(distance) => clip.move_by(distance, max_frames)
+    :add_key(frame) => _ = clip.add_key(frame)
+    :move_key(position, frame, rate) => clip.move_key(position % 4, frame, rate)
+    :remove_key(position) => clip.remove_key(position % 4)
+  }
+}
+
 fn edited(edits: [Edit]) -> Clip {
   var clip = ramp()
-  for step in edits {
-    match step {
-      :trim_start(frame) => clip.trim_start(frame)
-      :trim_end(frame) => clip.trim_end(frame, max_frames)
-      :move_by(distance) => clip.move_by(distance, max_frames)
-      :add_key(frame) => _ = clip.add_key(frame)
-      :move_key(position, frame, rate) => clip.move_key(position % 4, frame, rate)
-      :remove_key(position) => clip.remove_key(position % 4)
-    }
-  }
-
+  for step in edits { apply(edit clip, step) }
   clip
 }
 
@@ -151,4 +152,23 @@ test "a keyframe stops at its neighbor and at the clip's end, and the last one s
   clip.remove_key(0)
   clip.remove_key(0)
   expect clip.keys == [Key { frame: 70, rate: max_rate }]
+}
+
+test "each keyframe is followed through any edit, and back" (edits: List<Edit>, step: Edit) {
+  before = edited(edits)
+  var after = copy before
+  apply(edit after, step)
+
+  // For each keyframe after the edit, this has its position before, or -1 if it's new.
+  var origins = List.filled_by(before.keys.size, at => at)
+  if after.keys.size != before.keys.size {
+    if step is :add_key(frame) {
+      origins.insert(before.keys.count(key => key.frame < frame), -1)
+    }
+
+    if step is :remove_key(position) { _ = origins.remove(position % 4) }
+  }
+
+  for at in 0..before.keys.size { expect after.find_key(before, at) == origins.find(at) }
+  for at, origin in origins { expect (before.find_key(after, at) else -1) == origin }
 }

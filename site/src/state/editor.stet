@@ -9,6 +9,7 @@ import widgets/toasts
 import ../rules/effect { Effect, Workable, max_particles }
 import ../rules/fitting { fitted }
 import ../rules/samples { Sample }
+import ./selection
 
 // A save that no cut would fit counts as unreadable, so that its text is set aside and not erased.
 fn read_save(text: Str) -> Effect? {
@@ -86,19 +87,28 @@ pub fn change(make_change: fn(edit Effect)) {
 
 pub fn undo() {
   commit()
-  if @history.undo(edit @committed) { @saved.set(@committed) }
+  before = copy @committed
+  if @history.undo(edit @committed) { arrive_from(before) }
 }
 
 pub fn redo() {
   commit()
-  if @history.redo(edit @committed) { @saved.set(@committed) }
+  before = copy @committed
+  if @history.redo(edit @committed) { arrive_from(before) }
+}
+
+fn arrive_from(before: Effect) {
+  @saved.set(@committed)
+  selection.follow(before, @committed)
 }
 
 // The history is cleared, or Undo here would erase the other tab's work. If the saved copy has been
 // erased or damaged, this tab's may be the only one left, so it stays.
 fn follow_another_tab() {
   theirs = @saved.found else return
-  @committed = fitted(theirs) else return
+  opened = fitted(theirs) else return
+  selection.follow(@current, opened)
+  @committed = opened
   drop_draft()
   @history.clear()
   say_if_trimmed(theirs)

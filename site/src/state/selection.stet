@@ -1,5 +1,6 @@
 // Which emitter, and which of its keyframes, is being worked on.
-import ../rules/effect { Emitter, EmitterId }
+import browser
+import ../rules/effect { Effect, Emitter, EmitterId }
 import ./editor
 
 var chosen: EmitterId? = none
@@ -20,6 +21,25 @@ pub fn choose(emitter_id: EmitterId, key: Int? = none) {
 pub fn clear() {
   @chosen = none
   @chosen_key = none
+}
+
+// Another version has taken the effect's place, so the chosen keyframe may have moved in its list.
+pub fn follow(before: Effect, after: Effect) {
+  was_at = @chosen_key
+  @chosen_key = find_chosen_key(before, after)
+
+  // The focus stays on a place in the list, and would select whichever keyframe is there now.
+  focused = document.active_element?.as<HTMLElement>() else return
+  is_still_on_it = @chosen_key == was_at and focused.matches(".chosen")
+  if focused.matches(".keyframe") and not is_still_on_it { focused.blur() }
+}
+
+fn find_chosen_key(before: Effect, after: Effect) -> Int? {
+  (was, now) = (try before.emitter(try @chosen), try after.emitter(try @chosen))
+
+  // Every effect uses the same few ids, so this may be another's emitter.
+  if now.name != was.name or now.seed != was.seed { return none }
+  now.clip.find_key(was.clip, try @chosen_key)
 }
 
 // Changes the selected emitter in the draft.
