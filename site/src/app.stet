@@ -51,6 +51,25 @@ task keep_unfinished_edits {
   })
 }
 
+// A browser's own controls report each repeat of a key as a finished change, so holds are watched
+// from here. A Mac never reports that a key was let go while Command is down.
+task follow_held_keys {
+  window.on_keydown(
+    event => if steps_a_control(event.key) and not event.meta_key {
+      editor.hold_key(event.key, event.repeat)
+    },
+    capture: true,
+  )
+
+  window.on_keyup(event => if editor.held_key == event.key { editor.end_key_hold() }, capture: true)
+
+  // This hears both a control and the window lose the focus.
+  window.on_blur(_ => editor.end_key_hold(), capture: true)
+  document.on_visibilitychange(_ => editor.end_key_hold())
+}
+
+fn steps_a_control(key: Str) -> Bool { key.starts_with("Arrow") or key is "PageUp" | "PageDown" }
+
 view Page() {
   <main
     class="app dark"

@@ -1,7 +1,7 @@
 // The effect that's being edited, with its history and its saved copy.
 //
-// While a slider or a clip is held, its changes go into a draft, which the page shows at once.
-// Letting go commits the draft as one step to undo, and saves it.
+// While a slider, a clip or an arrow key is held, its changes go into a draft, which the page shows
+// at once. Letting go commits the draft as one step to undo, and saves it.
 import json
 import storage
 import extra/undo { History }
@@ -38,6 +38,9 @@ var history = History<Effect>.new(max_steps: 200)
 // Anything else that touches the effect ends a drag, and the pointer's later moves are ignored.
 pub var is_dragging = false
 
+// The key whose repeats are going into the draft.
+pub var held_key: Text? = none
+
 pub live current: Effect = @draft else @committed
 pub live can_undo = @history.can_undo() or @current != @committed
 pub live can_redo = @history.can_redo()
@@ -70,8 +73,24 @@ fn propose(take effect: Effect, make_change: fn(edit Effect)) {
   @draft = effect
 }
 
+// This comes before each press or repeat of a key that steps a control. A press begins a new step.
+pub fn hold_key(key: Str, is_repeat: Bool) {
+  if not is_repeat or @held_key != key { commit() }
+  @held_key = key
+}
+
+pub fn end_key_hold() {
+  if @held_key is not none { commit() }
+}
+
+// A control calls this after a change that a key may have made, and may be about to repeat.
+pub fn commit_unless_held() {
+  if @held_key is none { commit() }
+}
+
 pub fn commit() {
   @is_dragging = false
+  @held_key = none
   finished = @draft.take() else return
   if finished == @committed { return }
   @history.record(replace(edit @committed, finished))

@@ -26,7 +26,7 @@ pub view NumberField(label: Str, amount: Int, least: Int, most: Int, on.adjust: 
     value={amount}
     on.change={
       on.adjust(value.clamp(least, most))
-      editor.commit()
+      editor.commit_unless_held()
     }
   />
 }
@@ -41,7 +41,7 @@ pub view Slider(label: Str, amount: Int, least: Int, most: Int, on.adjust: Int) 
     max={most}
     value={amount}
     on.input={on.adjust(value)}
-    on.change={editor.commit()}
+    on.change={editor.commit_unless_held()}
     on.pointerup={editor.commit()}
     on.pointercancel={editor.commit()}
   />
@@ -82,7 +82,7 @@ pub view RangeSetting(label: Str, low: Int, high: Int, least: Int, most: Int, on
       max={most}
       value={edit @range}
       on.input={on.adjust(@range)}
-      on.change={editor.commit()}
+      on.change={editor.commit_unless_held()}
       on.pointercancel={editor.commit()}
     />
     <output>"{low}–{high}"</output>

@@ -82,7 +82,8 @@ fn nudge(grip: Grip, event: KeyEvent) {
   event.prevent_default()
   event.stop_propagation()
   select(grip)
-  editor.change(effect => pull(edit effect, grip, right, up))
+  editor.adjust(effect => pull(edit effect, grip, right, up))
+  editor.commit_unless_held()
 }
 
 pub view Handle(

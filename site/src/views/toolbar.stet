@@ -62,7 +62,10 @@ view LengthPicker() {
     aria-label="Length"
     data-tip="The effect's length"
     value={editor.current.seconds}
-    on.change={editor.change(it => it.set_seconds(value))}
+    on.change={
+      editor.adjust(it => it.set_seconds(value))
+      editor.commit_unless_held()
+    }
   >
     for seconds in 1..=10 { <option value="{seconds}">"{seconds} s"</option> }
   </select>
