@@ -85,8 +85,9 @@ proof fn rounding_costs_under_one(early: Area, late: Area) {
   spec sent = late.rounded_up() - early.rounded_up()
   claim -one < sent * one - (late.top * early.bottom - early.top * late.bottom) < one
 
-  prove 0 <= (early.rounded_up() * early.bottom - early.top) * late.bottom < one
+  // Rounding adds less than one particle at each end, and the two work against each other.
   prove 0 <= (late.rounded_up() * late.bottom - late.top) * early.bottom < one
+  prove 0 <= (early.rounded_up() * early.bottom - early.top) * late.bottom < one
 }
 
 pub proof fn area_never_shrinks(clip: Clip, frame: Int) {
@@ -94,11 +95,11 @@ pub proof fn area_never_shrinks(clip: Clip, frame: Int) {
 
   next = clip.keys.find_where(key => key.frame > frame) else clip.keys.size
   if 0 < next < clip.keys.size {
+    // The next frame may be a keyframe, and so be measured on the following ramp.
     ramp_holds_to_its_end(clip, next - 1, frame + 1)
     ramp_never_shrinks(clip, next - 1, frame)
   } else if next == 0 and clip.keys.size > 1 and frame + 1 == clip.keys[0].frame {
     ramp_holds_to_its_end(clip, 0, frame + 1)
-    scaling_changes_nothing(0, clip.keys[1].frame - clip.keys[0].frame)
   }
 }
 
@@ -110,9 +111,6 @@ proof fn ramp_never_shrinks(clip: Clip, position: Int, frame: Int) {
   spec late = area_on_ramp(clip, position, frame + 1)
   claim early.rounded_up() <= late.rounded_up()
 
-  (from, to) = (clip.keys[position], clip.keys[position + 1])
-  prove late.top - early.top
-    == from.rate * (2 * (to.frame - frame) - 1) + to.rate * (2 * (frame - from.frame) + 1)
   prove early.top <= late.top
 }
 
