@@ -71,6 +71,17 @@ test "a burst is thinned all around its ring, and isn't cut to an arc" {
   for sixth in is_kept[1..].chunks(10) { expect 2 <= sixth.count(kept => kept) <= 5 }
 }
 
+test "a burst's own bursts are thinned alike, all around its ring" (
+  seed: Seed,
+  sparks: BurstSize,
+  share: Few,
+) {
+  bursts = [plain_burst(sparks, 5), plain_burst(12, 5)]
+  swarm = bake(effect_of([Emitter { ..plain_emitter(0, end: 1, bursts: bursts), seed }]))
+  is_kept = thin(swarm, sparks * share)
+  for family in is_kept[1..].chunks(13) { expect family.count(kept => kept) == 1 + share }
+}
+
 // How many points apart two tracks' "% kept" are, at worst, whichever of them is first.
 fn gap(one: Emitter, other: Emitter, seconds: Seconds, limit: Limit) -> Int {
   var widest = 0
