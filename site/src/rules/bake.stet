@@ -4,10 +4,10 @@ import ./clip { Birth, Frame, max_frames }
 import ./dice { Dice }
 import ./effect { Burst, Effect, Emitter, ids_differ, max_bursts }
 import ./flight { Flight, Point, seconds_in }
-import ./ranks { Ranks, all_ranks }
 import ./recipe { belongs, born_on, children, comes_from, due, founders, is_complete, obeys }
 import ./spray { Spray }
 import ./swarm { Look, Particle, Swarm }
+import ./turns { Turn, stream_turns }
 
 // Emitters are baked from back to front, which is the order that their particles are drawn in.
 pub fn bake(effect: Effect) -> Swarm {
@@ -52,7 +52,8 @@ fn add_emitter(edit swarm: Swarm, emitter: Emitter, length: Frame) {
   }
 
   births = emitter.clip.births()
-  ranks = all_ranks.deal(births.size, (births.first()?.number else 0) +% emitter.seed)
+  first_number = births.first()?.number else 0
+  turns = stream_turns(births.size, emitter.bursts, first_number +% emitter.seed)
   for done, birth in births {
     invariant every source: Int {
       every frame: Int {
@@ -68,7 +69,7 @@ fn add_emitter(edit swarm: Swarm, emitter: Emitter, length: Frame) {
 
     if birth.frame >= length { continue }
     dice = Dice(emitter.seed).branch(birth.number)
-    add_family(edit swarm, emitted(emitter, birth, ranks[done], dice), emitter, dice, length)
+    add_family(edit swarm, emitted(emitter, birth, turns[done], dice), emitter, dice, length)
   }
 }
 
@@ -89,6 +90,7 @@ spec fn adds_families(
 fn add_family(edit swarm: Swarm, particle: Particle, emitter: Emitter, dice: Dice, length: Frame) {
   proved require particle.can_join(swarm.particles)
   proved require comes_from(particle, emitter) and particle.born < length
+  proved require particle.turn.has_room_for(emitter.bursts[particle.generation..])
   spec before = old swarm.particles
   claim swarm.particles.size > before.size and identical(swarm.particles[..before.size], before)
   claim every id in before.size..swarm.particles.size {
@@ -105,7 +107,7 @@ fn add_family(edit swarm: Swarm, particle: Particle, emitter: Emitter, dice: Dic
   id = swarm.add(particle)
   bursts = emitter.bursts[particle.generation..]
   if bursts.is_empty() or particle.dies >= length { return }
-  ranks = particle.ranks.deal(bursts[0].count, emitter.seed)
+  turns = particle.turn.burst_turns(bursts, emitter.seed)
   for number in 0..bursts[0].count {
     invariant identical(swarm.particles[id], particle) and children(swarm.particles, id) == number
     invariant every member in id + 1..swarm.particles.size {
@@ -113,12 +115,12 @@ fn add_family(edit swarm: Swarm, particle: Particle, emitter: Emitter, dice: Dic
     }
 
     own_dice = dice.branch(number)
-    child = spawned(particle, id, bursts, number, ranks[number], own_dice)
+    child = spawned(particle, id, bursts, number, turns[number], own_dice)
     add_family(edit swarm, child, emitter, own_dice, length)
   }
 }
 
-fn emitted(emitter: Emitter, birth: Birth, ranks: Ranks, own_dice: Dice) -> Particle {
+fn emitted(emitter: Emitter, birth: Birth, turn: Turn, own_dice: Dice) -> Particle {
   claim result.parent is none and result.generation == 0 and result.born == birth.frame
   claim comes_from(result, emitter)
 
@@ -130,7 +132,7 @@ fn emitted(emitter: Emitter, birth: Birth, ranks: Ranks, own_dice: Dice) -> Part
   Particle {
     emitter: emitter.id,
     importance: emitter.importance,
-    ranks,
+    turn,
     parent: none,
     generation: 0,
     born: birth.frame,
@@ -146,11 +148,11 @@ fn spawned(
   parent_id: Size,
   bursts: [Burst],
   number: Int,
-  ranks: Ranks,
+  turn: Turn,
   own_dice: Dice,
 ) -> Particle {
   proved require 1 <= bursts.size <= max_bursts - parent.generation and parent.dies < max_frames
-  proved require ranks.start >= parent.ranks.start
+  proved require turn.rank >= parent.turn.rank
   claim result.parent == parent_id and result.follows(parent) and obeys(result, bursts[0].spray)
 
   var dice = own_dice
@@ -162,7 +164,7 @@ fn spawned(
   Particle {
     emitter: parent.emitter,
     importance: parent.importance,
-    ranks,
+    turn,
     parent: parent_id,
     generation: parent.generation + 1,
     born: parent.dies,

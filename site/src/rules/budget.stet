@@ -99,7 +99,7 @@ fn turns(particles: [Particle]) -> List<Int> {
 }
 
 fn place(particles: [Particle], id: Int) -> (Int, Int, Int) {
-  (-particles[id].importance, particles[id].ranks.start, id)
+  (-particles[id].importance, particles[id].turn.rank, id)
 }
 
 proof fn keeping_adds_one(particles: [Particle], is_kept: [Bool], id: Int) {

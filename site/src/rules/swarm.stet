@@ -2,8 +2,8 @@
 import ./clip { max_frames }
 import ./effect { EmitterId, Importance }
 import ./flight { Flight, seconds_in }
-import ./ranks { Ranks }
 import ./spray { Shape, max_life }
+import ./turns { Turn }
 
 // A particle that's born on the last frame can live until this one.
 pub const horizon = max_frames + max_life
@@ -16,7 +16,7 @@ pub data Look { shape: Shape, color: Literal, size: F64 }
 pub data Particle {
   emitter: EmitterId,
   importance: Importance,
-  ranks: Ranks,
+  turn: Turn,
   parent: Size?,
   generation: Size,
   born: Time,
@@ -34,7 +34,7 @@ pub spec fn Particle.follows(self, parent: Particle) -> Bool {
     and @born == parent.dies
     and identical(@flight.start, parent.flight.position(seconds_in(parent.dies - parent.born)))
     and @importance == parent.importance
-    and @ranks.start >= parent.ranks.start
+    and @turn.rank >= parent.turn.rank
 }
 
 // Every particle of a burst names its parent, which is one of the earlier particles.
