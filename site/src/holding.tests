@@ -66,6 +66,7 @@ test "on every kind of control, the page follows each repeat, and each hold is o
     ("Timing", "Ends at slider", "left"),
     ("Timing", "Rate of keyframe 1", "down"),
     ("Timing", "Frame of keyframe 1", "up"),
+    ("Timing", "Keep at least", "up"),
     ("Timing", "Length", "down"),
     ("Source", "Across slider", "pageup"),
     ("Particle", "Least life", "left"),

@@ -1,6 +1,6 @@
 // Helpers for the page tests.
 import json
-import test_tabs { BrowserTab, css, open_blank_tab, open_tab }
+import test_tabs { BrowserTab, css, open_blank_tab, open_tab, role, wait }
 import ./rules/effect { Effect }
 import ./rules/helpers { effect_of, plain_emitter }
 
@@ -28,6 +28,36 @@ pub fn open_effect(effect: Effect) -> BrowserTab {
   tab.store(:local, "effect", json.encode(effect))
   tab.visit("/")
   tab.click("Busiest frame")
+  tab
+}
+
+pub type Way = save | earlier_save | another_tab | file | shelf
+
+// Gives the page an effect's text, as another version of the page would have written it.
+pub fn open_by(way: Way, text: Str) -> BrowserTab {
+  tab = open_blank_tab()
+  if way == :earlier_save { tab.store(:local, "effect", text) }
+  tab.visit("/")
+  match way {
+    :earlier_save => {}
+    :save | :another_tab => {
+      tab.store(:unsent, "effect", text)
+      if way == :save { tab.reload() }
+    }
+    :file => {
+      tab.add_file("given.json", "application/json", text.bytes)
+      tab.drop_files(css("main"), ["given.json"])
+    }
+    :shelf => {
+      others = ["Newer", "Older"].map(name => json.encode(Effect { ..drizzle_and_blast(), name }))
+      tab.store(:unsent, "shelf", `{"effects":[` + [others[0], text, others[1]].join(",") + "]}")
+      tab.reload()
+      tab.click("Samples")
+      tab.click(role(:menuitem, "Back to “Test”"))
+    }
+  }
+
+  wait(10ms)
   tab
 }
 

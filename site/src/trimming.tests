@@ -1,42 +1,12 @@
 // An effect that has too many particles opens trimmed, wherever it comes from.
 import json
-import test_tabs { BrowserTab, css, open_blank_tab, open_tab, role, wait }
-import ./pages { drizzle_and_blast, enter, open_effect, saved_effect }
+import test_tabs { BrowserTab, css, role }
+import ./pages { Way, enter, open_by, open_effect, saved_effect }
 import ./rules/clip { Key }
 import ./rules/effect { Effect }
 import ./rules/helpers { effect_of, plain_burst, plain_emitter }
 
 with test_tabs
-
-type Way = save | earlier_save | another_tab | file | shelf
-
-// Gives the page an effect's text, as another version of the page would have written it.
-fn open_by(way: Way, text: Str) -> BrowserTab {
-  tab = open_blank_tab()
-  if way == :earlier_save { tab.store(:local, "effect", text) }
-  tab.visit("/")
-  match way {
-    :earlier_save => {}
-    :save | :another_tab => {
-      tab.store(:unsent, "effect", text)
-      if way == :save { tab.reload() }
-    }
-    :file => {
-      tab.add_file("heavy.json", "application/json", text.bytes)
-      tab.drop_files(css("main"), ["heavy.json"])
-    }
-    :shelf => {
-      others = ["Newer", "Older"].map(name => json.encode(Effect { ..drizzle_and_blast(), name }))
-      tab.store(:unsent, "shelf", `{"effects":[` + [others[0], text, others[1]].join(",") + "]}")
-      tab.reload()
-      tab.click("Samples")
-      tab.click(role(:menuitem, "Back to “Test”"))
-    }
-  }
-
-  wait(10ms)
-  tab
-}
 
 fn shelved(tab: BrowserTab) -> List<Text> {
   tab.click("Samples")

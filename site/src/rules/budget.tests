@@ -1,6 +1,6 @@
 import ./bake { bake }
 import ./census { Tally }
-import ./effect { BurstSize, Effect, Emitter, Seconds, Seed, family_size }
+import ./effect { BurstSize, Effect, Emitter, Percent, Seconds, Seed, family_size }
 import ./helpers { Few, Sketch, effect_of, plain_burst, plain_emitter, sketched }
 import ./pair { Pair }
 
@@ -122,7 +122,6 @@ test "rockets are thinned evenly along their stream, and those that stay keep th
   for later in 1..bursts.size { expect bursts[later] - bursts[later - 1] <= 5 }
 }
 
-type Percent = Int where 0 <= it <= 100
 type Stream = Int where 60 <= it <= 120
 
 // A dense stream whose generations all live as long, so that they meet the same crowd. Its bursts

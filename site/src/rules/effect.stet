@@ -16,6 +16,7 @@ pub const max_particles = 30_000
 pub type Seconds = Int where 1 <= it <= 10
 pub type Limit = Int where 0 <= it <= max_limit
 pub type Importance = Int where least_importance <= it <= 5
+pub type Percent = Int where 0 <= it <= 100
 pub type BurstSize = Int where 1 <= it <= 60
 pub type Seed = Int where 0 <= it <= 999_999
 pub type EmitterId = Int where 0 <= it < max_emitters
@@ -41,11 +42,13 @@ pub data Source is Json {
 // What a particle turns into when it dies.
 pub data Burst is Json { count: BurstSize, spray: Spray, keeps_color: Bool = true }
 
-// The emitter's own particles die into the first of its bursts, and those into the second.
+// The emitter's own particles die into the first of its bursts, and those into the second. Its
+// minimum is the share of them all that the lighter version should have on every frame.
 pub data Emitter is Json {
   key id: EmitterId,
   name: Name,
   importance: Importance,
+  minimum: Percent = 0,
   seed: Seed,
   clip: Clip,
   source: Source,

@@ -48,7 +48,7 @@ pub view Slider(label: Str, amount: Int, least: Int, most: Int, on.adjust: Int) 
 }
 
 // A row of the inspector, with a slider to explore by and a number to be exact with.
-pub view Setting(label: Str, amount: Int, least: Int, most: Int, on.adjust: Int) {
+pub view Setting(label: Str, amount: Int, least: Int, most: Int, unit: Str? = none, on.adjust: Int) {
   <div class="setting">
     <span>{label}</span>
     <Slider label={label} amount={amount} least={least} most={most} on.adjust={on.adjust(value)}/>
@@ -59,6 +59,7 @@ pub view Setting(label: Str, amount: Int, least: Int, most: Int, on.adjust: Int)
       most={most}
       on.adjust={on.adjust(value)}
     />
+    if unit is some(symbol) { <span class="muted">{symbol}</span> }
   </div>
 }
 

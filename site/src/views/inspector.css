@@ -25,6 +25,9 @@
 .importance button { width: 34px; }
 .importance [aria-pressed=true] { background: var(--hue); color: var(--well); font-weight: 700; }
 
+.minimum :global(.setting) { grid-template-columns: auto minmax(0, 1fr) 3.2rem auto; gap: 6px; }
+.minimum :global(.setting) > :global(:first-child) { font-weight: 600; }
+
 .contents > :global([role=tabpanel]) { padding: 0; }
 
 @media (width < 900px) {

@@ -5,7 +5,7 @@ import ../rules/effect { Emitter, Importance }
 import ../state/emitters
 import ../state/selection
 import ./bursts_panel { BurstsPanel }
-import ./controls { IconButton }
+import ./controls { IconButton, Setting }
 import ./source_panel { SourcePanel }
 import ./spray_panel { SprayPanel }
 import ./timing_panel { TimingPanel }
@@ -25,6 +25,7 @@ pub view Inspector() {
       <div class="contents" key={emitter.id} style.--hue={emitter.spray.palette.main}>
         <Heading emitter={emitter}/>
         <ImportancePicker chosen={emitter.importance}/>
+        <Minimum emitter={emitter}/>
         <tabs.Tabs
           id="topics"
           aria-label="Settings"
@@ -84,5 +85,18 @@ view ImportancePicker(chosen: Importance) {
       </div>
     </div>
     <p class="hint">"In a crowd, 1 is thinned first and 5 last. Equals share."</p>
+  </div>
+}
+
+view Minimum(emitter: Emitter) {
+  <div class="minimum settings">
+    <Setting
+      label="Keep at least"
+      amount={emitter.minimum}
+      least={0}
+      most={100}
+      unit="%"
+      on.adjust={selection.adjust(it => it.minimum = value)}
+    />
   </div>
 }
