@@ -104,6 +104,9 @@ pub fn Effect.emitter(self, id: EmitterId) -> edit Emitter? {
   @emitters.first_where(emitter => emitter.id == id)
 }
 
+// An id that no emitter has needs nothing.
+pub fn Effect.minimum_of(self, id: EmitterId) -> Percent { @emitter(id)?.minimum else 0 }
+
 // Adds a copy in front, with its own id and name. Returns the id, or none if the effect is full.
 pub fn Effect.add(edit self, model: Emitter) -> EmitterId? {
   for id in 0..max_emitters {

@@ -1,6 +1,6 @@
 // Small effects for the tests, whose particles are easy to count by hand.
 import ./clip { Clip, Frame, Rate }
-import ./effect { Burst, BurstSize, Effect, Emitter, EmitterId, Importance, Source }
+import ./effect { Burst, BurstSize, Effect, Emitter, EmitterId, Importance, Percent, Source }
 import ./spray { Life, Lives, Speeds, Spray }
 
 pub fn plain_spray(life: Life) -> Spray {
@@ -51,6 +51,7 @@ pub data Stroke {
   rate: Few,
   life: Few,
   importance: Importance,
+  minimum: Percent?,
   burst: Few?,
   sprays: (Spray, Spray, Spray),
 }
@@ -74,6 +75,7 @@ pub fn sketched(sketch: Sketch) -> Effect {
       rate: 30 * stroke.rate,
       importance: stroke.importance,
     )
+    emitter.minimum = stroke.minimum else 0
     emitter.spray = short_lived(stroke.sprays.0, 2 * stroke.life)
     if stroke.burst is some(count) {
       emitter.bursts = [

@@ -19,6 +19,16 @@ pub fn Version.whole(take swarm: Swarm) -> Version {
   Version { swarm: Frozen.of(swarm), is_kept }
 }
 
+// Another choice from the same swarm.
+pub fn Version.only(self, take is_kept: List<Bool>) -> Version {
+  proved require is_kept.size == @swarm.particles.size
+  proved require every id, particle in @swarm.particles {
+    if lost_its_parent(particle, is_kept) { not is_kept[id] }
+  }
+
+  Version { swarm: @swarm, is_kept }
+}
+
 pub fn Version.thinned(self, limit: Limit) -> Version {
   claim identical(result.swarm, @swarm)
   claim every frame: Int {
