@@ -1,81 +1,106 @@
-// Thinning decides which particles fit a limit. They ask for room in turn, the most important
-// first, and each gets it if its parent did and there's space on every frame of its life.
-import ./effect { Limit, least_importance }
+// Thinning decides which particles fit a limit. They ask for room in turn, the held ones and
+// then the rest, each from the most important. A particle gets room if its parent did and there's
+// space on every frame of its life.
+import ./effect { Limit, max_emitters }
 import ./swarm { Particle, Swarm, horizon }
+import ./turns { paced }
 
-// How many of the kept particles are alive at this frame, and are at least this important.
-pub spec fn crowd(particles: [Particle], is_kept: [Bool], frame: Int, importance: Int) -> Int {
+// How many of the kept particles are alive at this frame.
+pub spec fn crowd(particles: [Particle], is_kept: [Bool], frame: Int) -> Int {
   require is_kept.size == particles.size
 
-  range_list(0, particles.size).count(id => {
-    is_kept[id] and particles[id].is_alive_at(frame) and particles[id].importance >= importance
-  })
+  range_list(0, particles.size).count(id => is_kept[id] and particles[id].is_alive_at(frame))
 }
 
 pub spec fn lost_its_parent(particle: Particle, is_kept: [Bool]) -> Bool {
   particle.parent is some(parent) and parent < is_kept.size and not is_kept[parent]
 }
 
-// At some moment of its life, the limit is used up by particles that are at least as important.
-pub spec fn is_crowded_out(id: Int, particles: [Particle], is_kept: [Bool], limit: Int) -> Bool {
-  require is_kept.size == particles.size, 0 <= id < particles.size
+// Whether the first of these particles may take room that the second needs.
+pub spec fn is_rival(other: Int, id: Int, particles: [Particle], is_held: [Bool]) -> Bool {
+  require is_held.size == particles.size, 0 <= other < particles.size, 0 <= id < particles.size
 
-  particle = particles[id]
-  any frame in particle.born..particle.dies {
-    crowd(particles, is_kept, frame, particle.importance) >= limit
-  }
+  is_as_important = particles[other].importance >= particles[id].importance
+  if is_held[id] { is_held[other] and is_as_important } else { is_held[other] or is_as_important }
 }
 
-// The particle is kept, or there's a good reason why not.
-pub spec fn is_settled(id: Int, particles: [Particle], is_kept: [Bool], limit: Int) -> Bool {
-  require is_kept.size == particles.size, 0 <= id < particles.size
+// How many of a particle's rivals are kept, and alive at this frame.
+pub spec fn rivals(
+  id: Int,
+  particles: [Particle],
+  is_held: [Bool],
+  is_kept: [Bool],
+  frame: Int,
+) -> Int {
+  require is_held.size == is_kept.size == particles.size, 0 <= id < particles.size
+
+  range_list(0, particles.size).count(other => {
+    is_kept[other]
+      and particles[other].is_alive_at(frame)
+      and is_rival(other, id, particles, is_held)
+  })
+}
+
+// The particle is kept, or its parent isn't, or at some moment of its life its rivals use up the
+// limit.
+pub spec fn is_settled(
+  id: Int,
+  particles: [Particle],
+  is_held: [Bool],
+  is_kept: [Bool],
+  limit: Int,
+) -> Bool {
+  require is_held.size == is_kept.size == particles.size, 0 <= id < particles.size
 
   is_kept[id]
     or lost_its_parent(particles[id], is_kept)
-    or is_crowded_out(id, particles, is_kept, limit)
+    or any frame in particles[id].born..particles[id].dies {
+      rivals(id, particles, is_held, is_kept, frame) >= limit
+    }
 }
 
 // Says whether each of the swarm's particles is kept.
-pub fn thin(swarm: Swarm, limit: Limit) -> List<Bool> {
-  claim result.size == swarm.particles.size
-  claim every frame: Int {
-    crowd(swarm.particles, result, frame, least_importance) <= limit
+pub fn thin(swarm: Swarm, is_held: [Bool], limit: Limit) -> List<Bool> {
+  proved require is_held.size == swarm.particles.size
+  proved require every id, particle in swarm.particles {
+    if lost_its_parent(particle, is_held) { not is_held[id] }
   }
+
+  claim result.size == swarm.particles.size
+  claim every frame: Int { crowd(swarm.particles, result, frame) <= limit }
 
   // A particle is removed if its parent is, or if it's crowded out, and for no other reason.
   claim every id, particle in swarm.particles {
     if lost_its_parent(particle, result) { not result[id] }
   }
 
-  claim every id in 0..result.size { is_settled(id, swarm.particles, result, limit) }
+  claim every id in 0..result.size { is_settled(id, swarm.particles, is_held, result, limit) }
 
   particles = swarm.particles
-  order = turns(particles)
+  order = turns(particles, is_held)
   var is_kept = List.filled(particles.size, false)
   var alive = List.filled(horizon, 0)
   for turn, id in order {
     invariant is_kept.size == particles.size and alive.size == horizon
-    invariant every frame in 0..horizon {
-      alive[frame] == crowd(particles, is_kept, frame, least_importance)
-    }
+    invariant every frame in 0..horizon { alive[frame] == crowd(particles, is_kept, frame) }
 
-    invariant every frame: Int { crowd(particles, is_kept, frame, least_importance) <= limit }
+    invariant every frame: Int { crowd(particles, is_kept, frame) <= limit }
     invariant every other in 0..particles.size {
       if is_kept[other] {
         order[..turn].has(other) and not lost_its_parent(particles[other], is_kept)
       }
     }
 
-    invariant every other in order[..turn] { is_settled(other, particles, is_kept, limit) }
+    invariant every other in order[..turn] { is_settled(other, particles, is_held, is_kept, limit) }
 
     particle = particles[id]
     if particle.parent is some(parent) and not is_kept[parent] { continue }
     if alive[particle.born..particle.dies].any(count => count >= limit) {
-      proof all_are_as_important(particles, is_kept, particle.importance)
+      proof all_are_rivals(id, particles, is_held, is_kept)
       continue
     }
 
-    proof keeping_adds_one(particles, is_kept, id)
+    proof keeping_adds_one(id, particles, is_held, is_kept)
     is_kept[id] = true
     for frame in particle.born..particle.dies { alive[frame] += 1 }
   }
@@ -84,43 +109,52 @@ pub fn thin(swarm: Swarm, limit: Limit) -> List<Bool> {
 }
 
 // The order in which particles ask for room. A parent's turn comes before its children's.
-fn turns(particles: [Particle]) -> List<Int> {
-  claim every id in result { 0 <= id < particles.size }
-  claim every id in 0..particles.size { result.has(id) }
-  claim every later in 0..result.size {
-    every earlier in 0..later {
-      place(particles, result[earlier]) < place(particles, result[later])
-    }
-  }
-
+fn turns(particles: [Particle], is_held: [Bool]) -> List<Int> {
+  ranks = ranks_given(particles, is_held)
   var ids = List.filled_by(particles.size, id => id)
-  ids.sort_by(id => place(particles, id))
+  ids.sort_by(id => (not is_held[id], -particles[id].importance, ranks[id], id))
   ids
 }
 
-fn place(particles: [Particle], id: Int) -> (Int, Int, Int) {
-  (-particles[id].importance, particles[id].turn.rank, id)
+// An emitter's held particles may have any few of its ranks, so they're spread over all of them
+// again. Then equals ask for what they hold at the same pace.
+fn ranks_given(particles: [Particle], is_held: [Bool]) -> List<Int> {
+  var lines = List.filled(max_emitters, List<Int>())
+  for id, particle in particles {
+    if is_held[id] { lines[particle.emitter].push(particle.turn.rank) }
+  }
+
+  for edit line in lines { line.sort() }
+  List.filled_by(particles.size, id => {
+    rank = particles[id].turn.rank
+    if is_held[id] { paced(rank, lines[particles[id].emitter]) } else { rank }
+  })
 }
 
-proof fn keeping_adds_one(particles: [Particle], is_kept: [Bool], id: Int) {
-  require is_kept.size == particles.size, 0 <= id < particles.size, not is_kept[id]
+proof fn keeping_adds_one(id: Int, particles: [Particle], is_held: [Bool], is_kept: [Bool]) {
+  require is_held.size == is_kept.size == particles.size, 0 <= id < particles.size, not is_kept[id]
+
+  spec after = is_kept.with_item_at(id, true)
   claim every frame: Int {
-    every importance: Int {
-      crowd(particles, is_kept.with_item_at(id, true), frame, importance)
-        == crowd(particles, is_kept, frame, importance)
-          + Int(particles[id].is_alive_at(frame) and particles[id].importance >= importance)
+    crowd(particles, after, frame)
+      == crowd(particles, is_kept, frame) + Int(particles[id].is_alive_at(frame))
+  }
+
+  claim every other in 0..particles.size {
+    every frame: Int {
+      rivals(other, particles, is_held, after, frame)
+        >= rivals(other, particles, is_held, is_kept, frame)
     }
   }
 }
 
-proof fn all_are_as_important(particles: [Particle], is_kept: [Bool], importance: Int) {
-  require is_kept.size == particles.size
-  require every id, particle in particles {
-    if is_kept[id] { particle.importance >= importance }
+proof fn all_are_rivals(id: Int, particles: [Particle], is_held: [Bool], is_kept: [Bool]) {
+  require is_held.size == is_kept.size == particles.size, 0 <= id < particles.size
+  require every other in 0..particles.size {
+    if is_kept[other] { is_rival(other, id, particles, is_held) }
   }
 
   claim every frame: Int {
-    crowd(particles, is_kept, frame, importance)
-      == crowd(particles, is_kept, frame, least_importance)
+    rivals(id, particles, is_held, is_kept, frame) == crowd(particles, is_kept, frame)
   }
 }

@@ -1,16 +1,14 @@
-import ./bake { bake }
 import ./census { Tally }
 import ./effect { BurstSize, Effect, Emitter, Percent, Seconds, Seed, family_size }
-import ./helpers { Few, Sketch, effect_of, plain_burst, plain_emitter, sketched }
+import ./helpers { Few, Sketch, effect_of, plain_burst, plain_emitter, sketched, thinned }
 import ./pair { Pair }
 
 // The frames on which an emitter's surviving particles are born.
 fn survivors(emitters: List<Emitter>, limit: Limit, id: Int) -> List<Int> {
-  swarm = bake(effect_of(emitters))
-  is_kept = thin(swarm, limit)
+  lighter = thinned(emitters, limit)
   var frames = List<Int>()
-  for at, particle in swarm.particles {
-    if is_kept[at] and particle.emitter == id { frames.push(particle.born) }
+  for at, particle in lighter.swarm.particles {
+    if lighter.is_kept[at] and particle.emitter == id { frames.push(particle.born) }
   }
 
   frames
@@ -47,8 +45,8 @@ test "a limit of zero leaves nothing" { expect survivors([plain_emitter(0)], 0, 
 
 test "no frame is over the limit, and nothing outlives a removed parent" (sketch: Sketch) {
   effect = sketched(sketch)
-  swarm = bake(effect)
-  is_kept = thin(swarm, effect.limit)
+  lighter = Pair.of(effect).lighter
+  (swarm, is_kept) = (lighter.swarm, lighter.is_kept)
   var alive = List.filled(horizon, 0)
   for id, particle in swarm.particles {
     if not is_kept[id] { continue }
@@ -67,7 +65,7 @@ test "a dense stream loses about the same share on every frame" {
 test "a burst is thinned all around its ring, and isn't cut to an arc" {
   var rocket = plain_emitter(0, end: 1, bursts: [plain_burst(60, 5)])
   rocket.seed = each(0..20)
-  is_kept = thin(bake(effect_of([rocket])), 20)
+  is_kept = thinned([rocket], 20).is_kept
   for sixth in is_kept[1..].chunks(10) { expect 2 <= sixth.count(kept => kept) <= 5 }
 }
 
@@ -77,8 +75,8 @@ test "a burst's own bursts are thinned alike, all around its ring" (
   share: Few,
 ) {
   bursts = [plain_burst(sparks, 5), plain_burst(12, 5)]
-  swarm = bake(effect_of([Emitter { ..plain_emitter(0, end: 1, bursts: bursts), seed }]))
-  is_kept = thin(swarm, sparks * share)
+  rocket = Emitter { ..plain_emitter(0, end: 1, bursts: bursts), seed }
+  is_kept = thinned([rocket], sparks * share).is_kept
   for family in is_kept[1..].chunks(13) { expect family.count(kept => kept) == 1 + share }
 }
 

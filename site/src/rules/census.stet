@@ -1,7 +1,7 @@
 // The figures that the page shows about a version.
 import ./budget { crowd }
 import ./clip { Frame }
-import ./effect { EmitterId, least_importance, max_emitters }
+import ./effect { EmitterId, max_emitters }
 import ./swarm { Particle }
 import ./version { Version }
 
@@ -11,7 +11,7 @@ pub data Census { alive: List<Int>, by_emitter: List<List<Int>> }
 pub fn Census.of(version: Version, length: Frame) -> Census {
   claim result.alive.size == length
   claim every frame in 0..length {
-    result.alive[frame] == crowd(version.swarm.particles, version.is_kept, frame, least_importance)
+    result.alive[frame] == crowd(version.swarm.particles, version.is_kept, frame)
   }
 
   var by_emitter = List.filled(max_emitters, List.filled(length, 0))

@@ -1,10 +1,10 @@
 import ./bake { bake }
-import ./helpers { Sketch, effect_of, plain_burst, plain_emitter, sketched }
+import ./helpers { Sketch, effect_of, plain_burst, plain_emitter, sketched, thinned }
+import ./pair { Pair }
 
 test "each frame's count is the number of sprites drawn on it" (sketch: Sketch) {
-  effect = sketched(sketch)
-  original = Version.whole(bake(effect))
-  for version in [original, original.thinned(effect.limit)] {
+  pair = Pair.of(sketched(sketch))
+  for version in [pair.original, pair.held, pair.lighter] {
     expect Census.of(version, 40).alive == List.filled_by(40, frame => version.sprites(frame).size)
   }
 }
@@ -14,20 +14,21 @@ test "two blasts make two crowded spans, and the drizzle is thinned around both"
   first = plain_emitter(1, start: 20, end: 21, rate: 600, life: 10)
   second = plain_emitter(2, start: 175, end: 176, rate: 540, life: 30)
   original = Version.whole(bake(effect_of([drizzle, first, second])))
-  (before, after) = (Census.of(original, 180), Census.of(original.thinned(10), 180))
+  lighter = thinned([drizzle, first, second], 10)
+  (before, after) = (Census.of(original, 180), Census.of(lighter, 180))
   expect (before.peak(), before.busiest_frame(), before.frames_over(10)) == (12, 20, 15)
   expect before.spans_over(10) == [Span { start: 20, end: 30 }, Span { start: 175, end: 180 }]
   expect before.spans_over(11) == [Span { start: 20, end: 30 }]
   expect after.peak() == 10 and after.thinned_spans(before, 1).is_empty()
 
-  thinned = after.thinned_spans(before, 5)
-  expect thinned[0] == Span { start: 19, end: 31 } and thinned[1].start >= 174
+  spans = after.thinned_spans(before, 5)
+  expect spans[0] == Span { start: 19, end: 31 } and spans[1].start >= 174
 }
 
 test "a tally tells a particle that was crowded out from one that lost its parent" {
   rocket = plain_emitter(0, end: 1, life: 20, importance: 1, bursts: [plain_burst(3, 5)])
   blast = plain_emitter(1, end: 1, rate: 300, life: 2)
-  lighter = Version.whole(bake(effect_of([rocket, blast]))).thinned(5)
+  lighter = thinned([rocket, blast], 5)
   expect Tally.of(lighter, emitter: 0) == Tally { crowded_out: 1, orphaned: 3 }
   expect Tally.of(lighter) == Tally { kept: 5, crowded_out: 1, orphaned: 3 }
   expect Tally.of(lighter).percent_kept() == 55

@@ -8,14 +8,13 @@ pub const screen_height = 360
 pub const max_emitters = 8
 pub const max_bursts = 2
 pub const max_limit = 5000
-pub const least_importance = 1
 
 // Every particle is worked out again at each edit, and more than this would make editing sluggish.
 pub const max_particles = 30_000
 
 pub type Seconds = Int where 1 <= it <= 10
 pub type Limit = Int where 0 <= it <= max_limit
-pub type Importance = Int where least_importance <= it <= 5
+pub type Importance = Int where 1 <= it <= 5
 pub type Percent = Int where 0 <= it <= 100
 pub type BurstSize = Int where 1 <= it <= 60
 pub type Seed = Int where 0 <= it <= 999_999

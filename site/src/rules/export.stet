@@ -3,7 +3,7 @@
 import json { Json }
 import ./budget { crowd }
 import ./clip { frames_per_second }
-import ./effect { Effect, least_importance, screen_height, screen_width }
+import ./effect { Effect, screen_height, screen_width }
 import ./flight { Flight }
 import ./pair { Pair }
 import ./spray { Shape }
@@ -103,7 +103,7 @@ fn Export.of(pair: Pair) -> Export {
 
   prove every frame: Int {
     particles.count(it => it.born <= frame < it.dies)
-      == crowd(version.swarm.particles, version.is_kept, frame, least_importance)
+      == crowd(version.swarm.particles, version.is_kept, frame)
   }
 
   Export {

@@ -1,7 +1,9 @@
 // Small effects for the tests, whose particles are easy to count by hand.
 import ./clip { Clip, Frame, Rate }
-import ./effect { Burst, BurstSize, Effect, Emitter, EmitterId, Importance, Percent, Source }
+import ./effect { Burst, BurstSize, Effect, Emitter, EmitterId, Importance, Limit, Percent, Source }
+import ./pair { Pair }
 import ./spray { Life, Lives, Speeds, Spray }
+import ./version { Version }
 
 pub fn plain_spray(life: Life) -> Spray {
   Spray {
@@ -40,6 +42,25 @@ pub fn plain_emitter(
 
 pub fn effect_of(emitters: List<Emitter>) -> Effect {
   Effect { name: "Test", seconds: 3, limit: 100, emitters }
+}
+
+pub fn thinned(emitters: List<Emitter>, limit: Limit) -> Version {
+  Pair.of(Effect { ..effect_of(emitters), limit }).lighter
+}
+
+// Each sends 20 on frame 0 alone, which live for 60 frames. The limit is 20.
+pub fn coins_and_confetti(
+  minimums: (Percent, Percent),
+  importances: (Importance, Importance) = (5, 1),
+) -> Effect {
+  coins = plain_emitter(0, end: 1, rate: 1200, life: 60, importance: importances.0)
+  confetti = plain_emitter(1, end: 1, rate: 1200, life: 60, importance: importances.1)
+  emitters: List<Emitter> = [
+    Emitter { ..coins, name: "Coins", minimum: minimums.0 },
+    Emitter { ..confetti, name: "Confetti", minimum: minimums.1 },
+  ]
+
+  Effect { ..effect_of(emitters), seconds: 5, limit: 20 }
 }
 
 // Generated effects are built from these, which keeps them small and crowded.

@@ -2,25 +2,28 @@
 // so none can be given another effect's particles, or a version that was thinned to another limit.
 import ./bake { bake }
 import ./budget { crowd, is_settled }
-import ./effect { Effect, least_importance }
+import ./effect { Effect }
+import ./holding { hold }
 import ./recipe { belongs }
 import ./version { Version }
 
 pub type Pair {
   pub readonly effect: Effect,
   pub readonly original: Version,
+  pub readonly held: Version,
   pub readonly lighter: Version,
 }
   claim every id in 0..@original.swarm.particles.size {
     belongs(@original.swarm.particles, id, @effect)
   }
-  claim not @original.is_kept.has(false) and identical(@lighter.swarm, @original.swarm)
+  claim not @original.is_kept.has(false)
+  claim identical(@held.swarm, @original.swarm) and identical(@lighter.swarm, @original.swarm)
   claim every frame: Int {
-    crowd(@lighter.swarm.particles, @lighter.is_kept, frame, least_importance) <= @effect.limit
+    crowd(@lighter.swarm.particles, @lighter.is_kept, frame) <= @effect.limit
   }
 
   claim every id in 0..@lighter.is_kept.size {
-    is_settled(id, @lighter.swarm.particles, @lighter.is_kept, @effect.limit)
+    is_settled(id, @lighter.swarm.particles, @held.is_kept, @lighter.is_kept, @effect.limit)
   }
 
 pub fn Pair.of(effect: Effect) -> Pair {
@@ -29,6 +32,7 @@ pub fn Pair.of(effect: Effect) -> Pair {
   claim never panics except ["deep recursion"]
 
   original = Version.whole(bake(effect))
-  lighter = original.thinned(effect.limit)
-  Pair { effect, original, lighter }
+  held = hold(original, effect)
+  lighter = held.filled_to(effect.limit)
+  Pair { effect, original, held, lighter }
 }

@@ -1,22 +1,22 @@
 // These are the brief's rules, stated about the two versions that the page shows. Each is proved
-// for every swarm, limit and frame.
-import ./budget { crowd }
-import ./effect { Limit, least_importance }
+// for every swarm, limit and frame, and whichever particles are held.
+import ./budget { crowd, rivals }
+import ./effect { Limit }
 import ./export { Entry, Export }
 import ./flight { Point }
 import ./pair { Pair }
 import ./sprite { pose }
-import ./swarm { Particle, Swarm }
+import ./swarm { Particle }
 import ./version { Version }
 
-pub proof fn never_exceeds_the_limit(original: Version, limit: Limit, frame: Int) {
-  claim original.thinned(limit).sprites(frame).size <= limit
+pub proof fn never_exceeds_the_limit(held: Version, limit: Limit, frame: Int) {
+  claim held.filled_to(limit).sprites(frame).size <= limit
 }
 
 // Whatever the lighter version draws, the original draws on the same frame, in the same place.
-pub proof fn survivors_follow_their_paths(swarm: Swarm, limit: Limit, frame: Int) {
-  spec original = Version.whole(swarm)
-  claim every survivor in original.thinned(limit).sprites(frame) {
+pub proof fn survivors_follow_their_paths(held: Version, limit: Limit, frame: Int) {
+  spec original = Version.whole(held.swarm)
+  claim every survivor in held.filled_to(limit).sprites(frame) {
     any sprite in original.sprites(frame) { identical(sprite, survivor) }
   }
 }
@@ -37,29 +37,30 @@ pub proof fn removal_takes_every_descendant(version: Version, removed: Int, id: 
 
 // Removing everything would keep the three rules above, so this says that thinning does no needless
 // harm. A particle is kept if its parent is, and the original is within the limit all its life.
-pub proof fn quiet_moments_are_left_alone(swarm: Swarm, limit: Limit, id: Int) {
+pub proof fn quiet_moments_are_left_alone(held: Version, limit: Limit, id: Int) {
+  spec swarm = held.swarm
   spec original = Version.whole(swarm)
-  spec lighter = original.thinned(limit)
+  spec lighter = held.filled_to(limit)
 
   require 0 <= id < swarm.particles.size
   require if swarm.particles[id].parent is some(parent) { lighter.is_kept[parent] }
   require every frame in swarm.particles[id].born..swarm.particles[id].dies {
-    crowd(swarm.particles, original.is_kept, frame, least_importance) <= limit
+    crowd(swarm.particles, original.is_kept, frame) <= limit
   }
 
   claim lighter.is_kept[id]
 
   if not lighter.is_kept[id] {
-    removal_leaves_room(swarm.particles, lighter.is_kept, original.is_kept, id)
+    removal_leaves_room(swarm.particles, held.is_kept, lighter.is_kept, original.is_kept, id)
   }
 }
 
-proof fn removal_leaves_room(particles: [Particle], some_kept: [Bool], all_kept: [Bool], id: Int) {
-  require some_kept.size == all_kept.size == particles.size, all_kept.all(is_kept => is_kept)
+proof fn removal_leaves_room(particles: [Particle], is_held: [Bool], some_kept: [Bool], all_kept: [Bool], id: Int) {
+  require is_held.size == some_kept.size == all_kept.size == particles.size, all_kept.all(is_kept => is_kept)
   require 0 <= id < particles.size, not some_kept[id]
   claim every frame in particles[id].born..particles[id].dies {
-    crowd(particles, some_kept, frame, particles[id].importance)
-      < crowd(particles, all_kept, frame, least_importance)
+    rivals(id, particles, is_held, some_kept, frame)
+      < crowd(particles, all_kept, frame)
   }
 }
 

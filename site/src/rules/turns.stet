@@ -42,6 +42,11 @@ pub fn Turn.burst_turns(self, bursts: [Burst], offset: Int) -> List<Turn> {
     .map(place => Turn { rank: @rank + (place + 1) * @stride, stride: count * @stride })
 }
 
+// What a rank becomes when a sorted line of them is spread evenly over all the ranks.
+pub fn paced(rank: Int, line: [Int]) -> Int {
+  line.partition_point(other => other < rank) * (rank_count / line.size)
+}
+
 // Each particle's place in line. Stepping by the golden ratio spreads the early places evenly, so a
 // thinned stream or ring has no clumps or holes.
 fn scattered(count: Size, offset: Int) -> List<Int> {

@@ -1,7 +1,7 @@
 // A version is a swarm, and a choice of which of its particles to show. The original and the
 // lighter version share one swarm, which can't be changed, so thinning has no way to alter a path.
 import ./budget { crowd, is_settled, lost_its_parent }
-import ./effect { Limit, least_importance }
+import ./effect { Limit }
 import ./sprite { Sprite, pose }
 import ./swarm { Swarm }
 
@@ -29,15 +29,16 @@ pub fn Version.only(self, take is_kept: List<Bool>) -> Version {
   Version { swarm: @swarm, is_kept }
 }
 
-pub fn Version.thinned(self, limit: Limit) -> Version {
+// The lighter version, in which this one's particles are the held ones.
+pub fn Version.filled_to(self, limit: Limit) -> Version {
   claim identical(result.swarm, @swarm)
-  claim every frame: Int {
-    crowd(@swarm.particles, result.is_kept, frame, least_importance) <= limit
+  claim every frame: Int { crowd(@swarm.particles, result.is_kept, frame) <= limit }
+
+  claim every id in 0..@is_kept.size {
+    is_settled(id, @swarm.particles, @is_kept, result.is_kept, limit)
   }
 
-  claim every id in 0..@is_kept.size { is_settled(id, @swarm.particles, result.is_kept, limit) }
-
-  Version { swarm: @swarm, is_kept: budget.thin(@swarm, limit) }
+  Version { swarm: @swarm, is_kept: budget.thin(@swarm, @is_kept, limit) }
 }
 
 pub fn Version.shows(self, id: Int, frame: Int) -> Bool {
@@ -50,7 +51,7 @@ pub fn Version.shows(self, id: Int, frame: Int) -> Bool {
 pub fn Version.sprites(self, frame: Int) -> List<Sprite> {
   spec shown = range_list(0, @is_kept.size).filter(id => @shows(id, frame))
   claim identical(result, shown.map(id => pose(@swarm.particles[id], frame)))
-  claim result.size == crowd(@swarm.particles, @is_kept, frame, least_importance)
+  claim result.size == crowd(@swarm.particles, @is_kept, frame)
   claim never panics
 
   var sprites = List<Sprite>()

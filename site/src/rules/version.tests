@@ -2,6 +2,7 @@ import ./bake { bake }
 import ./effect { Effect }
 import ./flight { Point }
 import ./helpers { Few, Sketch, effect_of, plain_emitter, sketched }
+import ./pair { Pair }
 
 test "a particle is drawn from its birth until its death, moving and then fading" {
   var emitter = plain_emitter(0, start: 10, end: 11, life: 60)
@@ -23,9 +24,8 @@ test "the first emitter is drawn last, so that it's in front" {
 }
 
 test "the survivors and the ghosts make up the original" (sketch: Sketch, frame: u8) {
-  effect = sketched(sketch)
-  original = Version.whole(bake(effect))
-  lighter = original.thinned(effect.limit)
+  pair = Pair.of(sketched(sketch))
+  (original, lighter) = (pair.original, pair.lighter)
   everything = original.sprites(frame % 48)
   parts = lighter.sprites(frame % 48) + lighter.ghosts(frame % 48)
   expect parts.size == everything.size and everything.all(sprite => parts.has(sprite))
