@@ -11,6 +11,7 @@
   --rule: #2b2745;
   --over: #ff5c70;
   --limit: #ffffff;
+  --short: #ffd84a;
 
   --head-width: 232px;
   --lane-margin: 18px;

@@ -1,7 +1,7 @@
 // The figures that the page shows about a version.
 import ./budget { crowd }
 import ./clip { Frame }
-import ./effect { EmitterId, max_emitters }
+import ./effect { Emitter, EmitterId, max_emitters }
 import ./swarm { Particle }
 import ./version { Version }
 
@@ -63,6 +63,26 @@ pub fn Census.spans_over(self, limit: Int) -> List<Span> {
 pub fn Census.thinned_spans(self, original: Census, emitter: EmitterId) -> List<Span> {
   (kept, all) = (@by_emitter[emitter], original.by_emitter[emitter])
   spans_where(List.filled_by(kept.size, frame => kept[frame] < all[frame]))
+}
+
+// When this emitter has less than its minimum share of what's alive in the original.
+pub fn Census.short_spans(self, original: Census, emitter: Emitter) -> List<Span> {
+  (kept, all) = (@by_emitter[emitter.id], original.by_emitter[emitter.id])
+  spans_where(List.filled_by(kept.size, frame => 100 * kept[frame] < emitter.minimum * all[frame]))
+}
+
+// The percentage is rounded down.
+pub data Share { frame: Int, percent: Int }
+
+// The first frame on which this emitter has its lowest share. It's none if it never has particles.
+pub fn Census.lowest_share(self, original: Census, emitter: EmitterId) -> Share? {
+  (kept, all) = (@by_emitter[emitter], original.by_emitter[emitter])
+  var lowest = try all.find_where(count => count > 0)
+  for frame in lowest + 1..all.size {
+    if kept[frame] * all[lowest] < kept[lowest] * all[frame] { lowest = frame }
+  }
+
+  Share { frame: lowest, percent: 100 * kept[lowest] / all[lowest] }
 }
 
 fn spans_where(is_marked: [Bool]) -> List<Span> {

@@ -44,3 +44,19 @@ test "each of eight emitters is counted by itself" {
   census = Census.of(Version.whole(bake(effect_of(emitters))), 40)
   expect census.by_emitter.map(counts => counts[0]) == [1, 2, 3, 4, 5, 6, 7, 8]
 }
+
+fn census_of(counts: List<Int>) -> Census { Census { alive: counts, by_emitter: [counts] } }
+
+test "the lowest share is found before it's rounded, among the frames that have particles" {
+  original = census_of([0, 4, 300, 0, 3, 6, 2])
+  expect census_of([0, 4, 101, 0, 1, 2, 1]).lowest_share(original, 0)
+    == Share { frame: 4, percent: 33 }
+  expect original.lowest_share(original, 0) == Share { frame: 1, percent: 100 }
+  expect census_of([0, 0]).lowest_share(census_of([0, 0]), 0) is none
+}
+
+test "a frame is short by its minimum rounded up, and an empty one never is" {
+  emitter = Emitter { ..plain_emitter(0), minimum: 26 }
+  spans = census_of([5, 5, 6, 0, 13, 0]).short_spans(census_of([20, 20, 20, 0, 50, 1]), emitter)
+  expect spans == [Span { start: 0, end: 2 }, Span { start: 5, end: 6 }]
+}

@@ -24,6 +24,22 @@ g.lighter polygon { stroke: var(--well); stroke-width: 0.5; }
   cursor: ns-resize;
 }
 
+.needed-line { position: absolute; left: 0; right: 0; border-top: 1.5px dotted var(--short); }
+
+/* This stands on its line, so that it's in sight however little is needed. */
+.needed-line span {
+  position: absolute;
+  bottom: 2px;
+  left: 4px;
+  padding: 0 4px;
+  border-radius: 4px;
+  background: color-mix(in srgb, var(--well) 80%, transparent);
+  color: var(--short);
+  font-size: 11px;
+  font-weight: 700;
+  line-height: 13px;
+}
+
 .dot {
   position: absolute;
   width: 9px;
@@ -56,5 +72,6 @@ dd { margin: 0; font-weight: 700; font-variant-numeric: tabular-nums; }
 @media (width < 600px) {
   .figures { padding: 0 8px; font-size: 12px; }
   .swatch { display: none; }
+  .needed-line span { font-size: 10px; }
   .limit-tag { padding: 0 5px; font-size: 10px; }
 }

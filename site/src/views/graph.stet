@@ -32,6 +32,11 @@ pub view Graph() {
 
   <div id="graph">
     <Mountains top={@top}/>
+    if preview.needed_limit > 0 {
+      <div class="needed-line" style.bottom="{percent(preview.needed_limit, @top)}%">
+        <span>"Minimums need {preview.needed_limit.with_commas()}"</span>
+      </div>
+    }
     <div class="limit-line" style.bottom="{percent(min(preview.limit, @top), @top)}%">
       <Handle
         class="limit-tag"

@@ -27,6 +27,8 @@
 
 .minimum :global(.setting) { grid-template-columns: auto minmax(0, 1fr) 3.2rem auto; gap: 6px; }
 .minimum :global(.setting) > :global(:first-child) { font-weight: 600; }
+.lowest { display: flex; align-items: center; justify-content: space-between; min-height: 26px; }
+.lowest .is-short { color: var(--short); font-weight: 700; }
 
 .contents > :global([role=tabpanel]) { padding: 0; }
 

@@ -3,6 +3,8 @@ import icons
 import widgets/tabs
 import ../rules/effect { Emitter, Importance }
 import ../state/emitters
+import ../state/playhead
+import ../state/preview
 import ../state/selection
 import ./bursts_panel { BurstsPanel }
 import ./controls { IconButton, Setting }
@@ -89,6 +91,9 @@ view ImportancePicker(chosen: Importance) {
 }
 
 view Minimum(emitter: Emitter) {
+  live lowest = preview.lowest_share(emitter.id)
+  live is_short = not preview.short_spans(emitter).is_empty()
+
   <div class="minimum settings">
     <Setting
       label="Keep at least"
@@ -98,5 +103,13 @@ view Minimum(emitter: Emitter) {
       unit="%"
       on.adjust={selection.adjust(it => it.minimum = value)}
     />
+    <div class="lowest">
+      if @lowest is some(share) {
+        <p class="hint" class.is-short={@is_short}>"Lowest share: {share.percent}%"</p>
+        <button class="small" on.click={playhead.seek(share.frame)}>"Go to frame {share.frame}"</button>
+      } else {
+        <p class="hint">"It has no particles, so it needs nothing."</p>
+      }
+    </div>
   </div>
 }

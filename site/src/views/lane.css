@@ -54,6 +54,17 @@ polyline { fill: none; stroke: var(--hue); stroke-width: 1.5; vector-effect: non
   background: repeating-linear-gradient(90deg, var(--over) 0 4px, transparent 0 6px);
 }
 
+/* A bar with teeth, along the top. The bar keeps a single frame in sight. */
+.short {
+  position: absolute;
+  top: 0;
+  height: 8px;
+  background:
+    linear-gradient(var(--short) 3px, transparent 0),
+    conic-gradient(from -40deg at bottom, var(--short) 80deg, transparent 0) 0 0 / 10px 100%;
+  pointer-events: none;
+}
+
 /* This covers the same rates as the curve does. */
 .keys { position: absolute; inset: 8px 0 10px; pointer-events: none; }
 

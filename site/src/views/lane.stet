@@ -1,4 +1,5 @@
 // An emitter's clip on the timeline, with its rate curve and the handles that edit it.
+import ../rules/census { Span }
 import ../rules/clip { Clip, Key, max_rate }
 import ../rules/effect { Emitter }
 import ../rules/grips { Grip }
@@ -21,6 +22,11 @@ fn top_rate(emitter: Emitter) -> Int {
 fn add_key_under(event: PointerEvent, clip: Clip) {
   frames = event.x / event.width * F64(clip.end - clip.start)
   keyframes.add(clip.start + frames.round().to_int_clamped(0, clip.end))
+}
+
+fn frames_in(span: Span) -> Text {
+  last = span.end - 1
+  if last == span.start { "frame {last}" } else { "frames {span.start} to {last}" }
 }
 
 pub view Lane(emitter: Emitter) {
@@ -54,6 +60,15 @@ pub view Lane(emitter: Emitter) {
         key span.start {
       <span
         class="thinned"
+        style.left="{percent(span.start, preview.length)}%"
+        style.width="{percent(span.end - span.start, preview.length)}%"
+      ></span>
+    }
+    for span in preview.short_spans(emitter) key span.start {
+      <span
+        class="short"
+        role="img"
+        aria-label="{emitter.title()} is short on {frames_in(span)}"
         style.left="{percent(span.start, preview.length)}%"
         style.width="{percent(span.end - span.start, preview.length)}%"
       ></span>

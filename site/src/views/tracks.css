@@ -34,6 +34,7 @@ small {
 }
 
 .cut { color: #ff8f9c; }
+.is-short { color: var(--short); font-weight: 700; }
 
 .pips { display: flex; gap: 2px; align-items: center; }
 .pips i { width: 6px; height: 6px; border-radius: 50%; background: #453f6b; }

@@ -59,9 +59,10 @@ view Track(emitter: Emitter) {
   </div>
 }
 
-// Shows how important an emitter is, and how much of it survived.
+// Shows how important an emitter is, how much of it survived, and whether it's ever short.
 view Standing(emitter: Emitter) {
   live tally = Tally.of(preview.lighter, emitter: emitter.id)
+  live is_short = not preview.short_spans(emitter).is_empty()
 
   <small>
     <span class="pips" role="img" aria-label="Importance {emitter.importance} of 5">
@@ -70,5 +71,6 @@ view Standing(emitter: Emitter) {
     <span class="kept" class.cut={@tally.kept < @tally.total()}>
       if emitter.is_muted { "Muted" } else { "{@tally.percent_kept()}% kept" }
     </span>
+    if @is_short { <span class="is-short">"Short"</span> }
   </small>
 }
