@@ -115,7 +115,7 @@ test "the export reports what each emitter lost, and holds only the survivors" {
   tab = open_effect(effect)
   tab.click("Export")
   expect tab.texts(css("dialog td"))
-    == ["Blast", "4", "100", "0", "0", "Drizzle", "1", "223", "47", "90"]
+    == ["Blast", "4", "0%", "100%", "100", "0", "0", "Drizzle", "1", "0%", "0%", "223", "47", "90"]
   expect tab.texts(css("#export-summary"))
     == ["It keeps 323 of 460 particles, and peaks at 100 alive where the original has 122."]
 
@@ -131,7 +131,7 @@ test "a muted emitter is left out of the export, and of its report" {
   tab = open_effect(drizzle_and_blast())
   tab.click("Mute Blast")
   tab.click("Export")
-  expect tab.texts(css("dialog td")) == ["Drizzle", "1", "120", "0", "0"]
+  expect tab.texts(css("dialog td")) == ["Drizzle", "1", "0%", "100%", "120", "0", "0"]
   tab.click("Download JSON")
   particles = json.decode<Export>(tab.downloads()[0].body).particles
   expect particles.size == 120 and particles.all(it => it.emitter == "Drizzle")

@@ -22,3 +22,5 @@ pub fn short_spans(emitter: Emitter) -> List<Span> {
 }
 
 pub fn lowest_share(id: EmitterId) -> Share? { @lighter_census.lowest_share(@original_census, id) }
+
+pub live short_emitters = editor.current.emitters.filter(it => not short_spans(it).is_empty())

@@ -1,1 +1,1 @@
-.export { width: min(44rem, 100vw - 24px); max-width: none; }
+.export { width: min(62rem, 100vw - 24px); max-width: none; }

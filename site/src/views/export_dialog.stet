@@ -8,11 +8,14 @@ import ../rules/effect { Emitter }
 import ../state/editor
 import ../state/files
 import ../state/preview
+import ./verdict { Shortage }
 
 data Row is Fields {
   id: Int,
   name: Text,
   importance: Int,
+  minimum: Int,
+  lowest_share: Int?,
   kept: Int,
   crowded_out: Int,
   orphaned: Int,
@@ -24,6 +27,8 @@ fn row_for(emitter: Emitter) -> Row {
     id: emitter.id,
     name: emitter.title(),
     importance: emitter.importance,
+    minimum: emitter.minimum,
+    lowest_share: preview.lowest_share(emitter.id)?.percent,
     kept,
     crowded_out,
     orphaned,
@@ -45,6 +50,10 @@ pub view ExportDialog(on.close) {
       "The file lists each particle's birth, death and flight, for a game to play. "
       "To go on editing elsewhere, use Save instead."
     </p>
+    // On a phone the dialog opens scrolled to its buttons, so this is beside them.
+    if not preview.short_emitters.is_empty() {
+      <div id="export-warning" class="alert warning" role="alert"><p><Shortage/></p></div>
+    }
     <footer>
       <button on.click={on.close()}>"Close"</button>
       <button class="primary" autofocus on.click={files.download_lighter_version()}>
@@ -59,6 +68,8 @@ view Report() {
   live columns = [
     data_table.column("name", "Emitter"),
     data_table.column("importance", "Importance", numeric: true),
+    data_table.column("minimum", "Minimum", numeric: true),
+    data_table.column("lowest_share", "Lowest share", numeric: true),
     data_table.column("kept", "Kept", numeric: true),
     data_table.column("crowded_out", "Crowded out", numeric: true),
     data_table.column("orphaned", "Lost with a parent", width: 160, numeric: true),
@@ -71,5 +82,13 @@ view Report() {
     is_paged: false,
   )
 
-  <data_table.Table table={@report} label="What thinning took" empty="No emitter is playing."/>
+  <data_table.Table table={@report} label="What thinning took" empty="No emitter is playing.">
+    view cell(row, field) {
+      match field {
+        "minimum" => "{row.minimum}%"
+        "lowest_share" => if row.lowest_share is some(percent) { "{percent}%" } else { "No particles" }
+        else => "{@report.cell_text(row, field)}"
+      }
+    }
+  </data_table.Table>
 }

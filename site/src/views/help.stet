@@ -26,6 +26,12 @@ pub view Help(on.close) {
           "spawned, and the rest keep their paths. Red dashes under a clip show when some of its "
           "particles are missing."
         </p>
+        <h3>"Keep a little of everything"</h3>
+        <p>
+          "“Keep at least” holds a share of an emitter's particles on every frame, ahead of any "
+          "importance. The graph marks the limit that these minimums need. Below it, yellow teeth "
+          "over a clip show when that emitter is short."
+        </p>
       </div>
       <div>
         <h2>"Keys"</h2>

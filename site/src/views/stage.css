@@ -1,18 +1,20 @@
 .stage {
   container-type: size;
   display: grid;
-  grid-template-columns: auto auto;
+  grid-template-columns: 1fr 1fr;
   gap: 14px 20px;
-  place-content: center;
+  align-content: safe center;
   height: 100%;
+  overflow: hidden auto;
   background: radial-gradient(ellipse at 50% 60%, #1d1838, var(--well) 75%);
 }
 
-.stage > :global(#verdict) { grid-column: 1 / -1; contain: inline-size; text-align: center; }
-.stage > :global(#verdict) :global(strong) { color: var(--foreground); }
+.stage > :global(#verdict) { grid-column: 1 / -1; padding: 0 8px 4px; text-align: center; }
+.stage > :global(#verdict) :global(strong:not(.shortage)) { color: var(--foreground); }
 
 /* A phone is as large as fits both beside the other and under its caption. */
 figure { width: min(50cqw - 28px, (100cqh - 96px) * 16 / 9 + 32px); margin: 0; }
+figure:first-child { justify-self: end; }
 
 figcaption {
   container-type: inline-size;

@@ -1,5 +1,6 @@
 // Says in a sentence what the limit costs, and what to try.
 import ../rules/census { Tally }
+import ../rules/effect { Limit, max_limit }
 import ../state/editor
 import ../state/preview
 
@@ -9,14 +10,34 @@ fn listed(names: [Text]) -> Text {
   "{names[..names.size - 1].join(", ")} and {names[names.size - 1]}"
 }
 
+// Names the emitters that are short, from the least important.
+pub view Shortage() {
+  live names = preview.short_emitters.sorted_by(it => it.importance).map(it => it.title())
+
+  <strong class="shortage">
+    "{listed(@names)} "
+    if @names.size == 1 { "is short of its minimum." } else { "are short of their minimums." }
+  </strong>
+  " The minimums need a limit of {preview.needed_limit.with_commas()}"
+  if preview.needed_limit > max_limit { ", and it can't be over {max_limit.with_commas()}." } else { "." }
+}
+
 pub view Verdict() {
   live thinned = editor.current.emitters
     .filter(emitter => Tally.of(preview.lighter, emitter: emitter.id).percent_kept() < 100)
     .sorted_by(emitter => emitter.importance)
     .map(emitter => emitter.title())
 
-  <p id="verdict" class="hint">
-    if @thinned.is_empty() {
+  // The offer goes once it's taken, and leaves the focus here.
+  <p id="verdict" class="hint" tabindex="-1">
+    if not preview.short_emitters.is_empty() {
+      <Shortage/>
+      if Limit.of(preview.needed_limit) is some(limit) {
+        <button class="small" on.click={editor.change(effect => effect.limit = limit)}>
+          "Raise the limit to {limit.with_commas()}"
+        </button>
+      }
+    } else if @thinned.is_empty() {
       "Every frame fits the limit, so nothing is removed."
     } else {
       <strong>"Thinned to fit: {listed(@thinned)}."</strong>
