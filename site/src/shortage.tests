@@ -1,7 +1,7 @@
 // What the page shows about the minimums, and about the emitters that are short of them.
 import json
 import test_tabs { BrowserTab, css }
-import ./pages { alive, drizzle_and_blast, enter, open_effect, place_in, saved_effect }
+import ./pages { alive, drizzle_and_blast, enter, open_effect, open_paused, place_in, saved_effect }
 import ./rules/effect { Effect, Emitter }
 import ./rules/export { Export }
 import ./rules/helpers { coins_and_confetti, effect_of, plain_emitter }
@@ -175,4 +175,22 @@ test "the offer and the export's warning are in reach on any screen, however lon
   tab.click("Close")
   tab.click("Raise the limit to 240")
   expect saved_effect(tab).limit == 240
+}
+
+test "“Level cleared” at 250 keeps some twinkles, and has none at its busiest without minimums" {
+  set_time_limit(120s)
+  tab = open_paused()
+  enter(tab, "Particle limit", "250")
+  for name in ["Star blast", "Coin fountain"] { set_minimum(tab, name, 0) }
+  tab.click("Select Twinkles")
+  expect tab.count(css(".short")) == 0 and lowest(tab)[0] == "Lowest share: 10%"
+  expect saved_effect(tab).emitters.map(it => Int(it.minimum)) == [0, 0, 20, 20, 10]
+
+  for name in ["Fireworks", "Confetti", "Twinkles"] { set_minimum(tab, name, 0) }
+  expect lowest(tab)[0] == "Lowest share: 0%" and tab.texts(css(".kept"))[4] == "32% kept"
+}
+
+fn set_minimum(tab: BrowserTab, emitter: Str, minimum: Int) {
+  tab.click("Select {emitter}")
+  enter(tab, "Keep at least", "{minimum}")
 }

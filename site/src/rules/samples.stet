@@ -1,6 +1,6 @@
 // Whole effects to open. The first is the one that a new visitor sees.
 import ./clip { Clip }
-import ./effect { Effect, Emitter, Importance, Limit, Source }
+import ./effect { Effect, Emitter, Importance, Limit, Percent, Source }
 import ./presets { Preset, ramps }
 import ./spray { Palette, Speeds }
 
@@ -35,10 +35,18 @@ pub fn Sample.effect(self) -> Effect {
     :blank => List<Emitter>()
   }
 
-  numbered = List.filled_by(emitters.size, id => Emitter { ..emitters[id], id })
+  numbered = List.filled_by(emitters.size, id => {
+    Emitter { ..emitters[id], id, minimum: minimum_for(emitters[id].importance) }
+  })
 
   // allow(slow-guard): An effect has only a few ids to check.
   Effect { name: @label, seconds: 5, limit: @limit, emitters: numbered }
+}
+
+// At a sample's own limit, there's room for all of these.
+table minimum_for(importance: Importance) -> Percent {
+  1    => 10
+  else => 20
 }
 
 fn placed(preset: Preset, start: Int) -> Emitter {

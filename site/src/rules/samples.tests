@@ -1,6 +1,7 @@
 import ./bake { bake }
 import ./census { Census }
 import ./effect { Workable }
+import ./pair { Pair }
 import ./version { Version }
 
 test "every sample can be edited, and all but the blank one have something to thin" {
@@ -20,4 +21,14 @@ test "every preset makes some particles" {
 test "every sample's clips are on its timeline" {
   effect = each(Sample.all).effect()
   expect effect.emitters.all(emitter => emitter.clip.end <= effect.length())
+}
+
+test "at a sample's own limit, no emitter is short or ever vanishes" {
+  effect = each(Sample.all).effect()
+  pair = Pair.of(effect)
+  (all, kept) = (Census.of(pair.original, 300), Census.of(pair.lighter, 300))
+  for emitter in effect.emitters {
+    expect kept.short_spans(all, emitter).is_empty()
+    expect kept.lowest_share(all, emitter.id) is some(share) and share.percent >= 10
+  }
 }
