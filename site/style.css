@@ -93,8 +93,22 @@ input::-webkit-inner-spin-button { display: none; }
 }
 
 .setting > input { width: 100%; min-width: 0; }
-.setting > [type=number] { padding-inline: 6px; text-align: right; }
-.setting > output { font-size: 12px; font-variant-numeric: tabular-nums; text-align: right; }
+.setting [type=number] { padding-inline: 6px; text-align: right; }
+
+/* A range has its two numbers under its slider. */
+.setting.range { grid-template-columns: 4.9rem minmax(0, 1fr); row-gap: 2px; padding: 4px 0; }
+
+.ends {
+  display: flex;
+  grid-column: 2;
+  gap: 5px;
+  align-items: center;
+  color: var(--muted-foreground);
+  font-size: 12px;
+  white-space: nowrap;
+}
+
+.ends > input { flex: 0 1 2.8rem; min-width: 0; color: var(--foreground); font-size: 14px; }
 
 .settings { display: grid; gap: 6px; }
 .settings h3 { margin: 10px 0 0; font-size: 1rem; }

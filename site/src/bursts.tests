@@ -84,3 +84,40 @@ test "a slider that's dragged past what fits keeps the last value that did" {
   expect halfway != "4" and tab.value(slider) == halfway
   expect "{saved_effect(tab).emitters[0].bursts[0].count}" == halfway
 }
+
+test "an end of a life that's typed past the other takes it along, in one step" {
+  var effect = drizzle_and_blast()
+  effect.emitters[0].spray.life = Lives { low: 40, high: 60 }
+  (end, typed, low, high) = each(
+    ("Least", 90, 90, 90),
+    ("Least", 50, 50, 60),
+    ("Least", 999, 240, 240),
+    ("Most", 30, 30, 30),
+    ("Most", 45, 40, 45),
+    ("Most", 0, 1, 1),
+  )
+
+  tab = open_effect(effect)
+  tab.click("Particle")
+  enter(tab, "{end} life, in frames", "{typed}")
+  expect saved_effect(tab).emitters[0].spray.life == Lives { low, high }
+  expect (tab.value("Least life"), tab.value("Most life")) == ("{low}", "{high}")
+  tab.click("Undo")
+  expect tab.value("Least life, in frames") == "40" and tab.value("Most life, in frames") == "60"
+  expect tab.is_disabled("Undo")
+}
+
+test "a burst's speed can be typed, and its life and speed show their units" {
+  tab = open_effect(drizzle_and_blast())
+  tab.click("Particle")
+  expect tab.texts(css(".unit")) == ["frames", "pixels a second"]
+  tab.click("Bursts")
+  tab.click("Burst on death")
+  expect tab.texts(css(".unit")) == ["frames", "pixels a second"]
+
+  enter(tab, "Most speed, in pixels a second", "20")
+  enter(tab, "Least speed, in pixels a second", "5")
+  drizzle = saved_effect(tab).emitters[0]
+  expect drizzle.bursts[0].spray.speed == Speeds { low: 5, high: 20 }
+  expect drizzle.spray == drizzle_and_blast().emitters[0].spray
+}

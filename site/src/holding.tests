@@ -71,6 +71,7 @@ test "on every kind of control, the page follows each repeat, and each hold is o
     ("Source", "Across slider", "pageup"),
     ("Particle", "Least life", "left"),
     ("Particle", "Most speed", "right"),
+    ("Particle", "Least life, in frames", "up"),
     ("Bursts", "Count", "up"),
   )
 

@@ -63,8 +63,9 @@ pub view Setting(label: Str, amount: Int, least: Int, most: Int, unit: Str? = no
   </div>
 }
 
-// A row of the inspector for something that differs from one particle to the next.
-pub view RangeSetting(label: Str, low: Int, high: Int, least: Int, most: Int, on.adjust: Range) {
+// A row of the inspector for something that differs from one particle to the next. An end
+// that's typed past the other takes it along.
+pub view RangeSetting(label: Str, low: Int, high: Int, least: Int, most: Int, unit: Str, on.adjust: Range) {
   var range = Range { low, high }
 
   task follow_the_effect {
@@ -73,7 +74,7 @@ pub view RangeSetting(label: Str, low: Int, high: Int, least: Int, most: Int, on
     @range = Range { low, high }
   }
 
-  <div class="setting">
+  <div class="setting range">
     <span>{label}</span>
     <range_slider.Slider
       aria-label={label}
@@ -86,6 +87,23 @@ pub view RangeSetting(label: Str, low: Int, high: Int, least: Int, most: Int, on
       on.change={editor.commit_unless_held()}
       on.pointercancel={editor.commit()}
     />
-    <output>"{low}–{high}"</output>
+    <div class="ends">
+      <NumberField
+        label="Least {label.lower_ascii()}, in {unit}"
+        amount={low}
+        least={least}
+        most={most}
+        on.adjust={on.adjust(Range { low: value, high: max(high, value) })}
+      />
+      "to"
+      <NumberField
+        label="Most {label.lower_ascii()}, in {unit}"
+        amount={high}
+        least={least}
+        most={most}
+        on.adjust={on.adjust(Range { low: min(low, value), high: value })}
+      />
+      <span class="unit">{unit}</span>
+    </div>
   </div>
 }

@@ -56,6 +56,7 @@ pub view SprayPanel(spray: Spray, generation: Int, has_own_color: Bool = true) {
     high={spray.life.high}
     least={1}
     most={max_life}
+    unit="frames"
     on.adjust={adjust(it => it.life = Lives { low: value.low, high: value.high })}
   />
   <RangeSetting
@@ -64,6 +65,7 @@ pub view SprayPanel(spray: Spray, generation: Int, has_own_color: Bool = true) {
     high={spray.speed.high}
     least={0}
     most={900}
+    unit="pixels a second"
     on.adjust={adjust(it => it.speed = Speeds { low: value.low, high: value.high })}
   />
   <Setting
@@ -89,7 +91,7 @@ pub view SprayPanel(spray: Spray, generation: Int, has_own_color: Bool = true) {
   />
   if generation == 0 {
     <p class="hint">
-      "Life is in frames. A shorter one is often the cheapest way to ease a crowd."
+      "A shorter life is often the cheapest way to ease a crowd."
     </p>
   }
 }
