@@ -13,7 +13,8 @@
   --limit: #ffffff;
   --short: #ffd84a;
 
-  --head-width: 232px;
+  --head-width: 218px;
+  --trimmer-width: 14px;
   --lane-margin: 18px;
   --graph-height: 108px;
 }
@@ -61,9 +62,11 @@ body { background: var(--well); }
   background: var(--panel);
 }
 
+/* The gap is for the trimmer of a clip that starts on the first frame. */
 .timeline-row {
   display: grid;
   grid-template-columns: var(--head-width) minmax(0, 1fr);
+  column-gap: var(--trimmer-width);
   padding-right: var(--lane-margin);
 }
 

@@ -38,3 +38,11 @@ test "random clicks and typing break nothing" {
   tab.run_random_steps(120)
   expect tab.texts(css("#lighter .badge")) == ["Within the limit"]
 }
+
+test "a clip on the first frame has its trim handle clear of the track names" {
+  tab = open_effect(drizzle_and_blast())
+  tab.resize(each(390, 1280), 800)
+  (head, handle) = (tab.bounding_box(css("#track-0 .head")), tab.bounding_box("Start of Drizzle"))
+  expect handle.x >= head.x + head.width and handle.width >= 14.0
+  expect tab.bounding_box("Drizzle clip").x == tab.bounding_box(css("#graph")).x
+}

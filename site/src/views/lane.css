@@ -1,4 +1,9 @@
-.lane { position: relative; background: var(--lane); }
+/* The shadow carries the lane's color across the gap before it. */
+.lane {
+  position: relative;
+  background: var(--lane);
+  box-shadow: calc(-1 * var(--trimmer-width)) 0 var(--lane);
+}
 
 .clip {
   position: absolute;
@@ -31,7 +36,7 @@ polyline { fill: none; stroke: var(--hue); stroke-width: 1.5; vector-effect: non
   position: absolute;
   top: 3px;
   bottom: 7px;
-  width: 14px;
+  width: var(--trimmer-width);
   background: color-mix(in srgb, var(--hue) var(--trimmer-strength), var(--well));
   cursor: col-resize;
 }
@@ -44,7 +49,7 @@ polyline { fill: none; stroke: var(--hue); stroke-width: 1.5; vector-effect: non
 }
 
 .trimmer:hover { background: var(--hue); }
-.trimmer-start { margin-left: -14px; border-radius: 5px 0 0 5px; }
+.trimmer-start { margin-left: calc(-1 * var(--trimmer-width)); border-radius: 5px 0 0 5px; }
 .trimmer-end { border-radius: 0 5px 5px 0; }
 
 .thinned {

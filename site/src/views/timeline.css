@@ -40,9 +40,19 @@
 .summary { display: grid; grid-template-rows: 24px 1fr; }
 h2 { margin: 0; padding: 0 12px; font-size: 1rem; line-height: 32px; }
 
-#scrubber { background: var(--well); cursor: ew-resize; touch-action: none; }
+#scrubber {
+  background: var(--well);
+  box-shadow: calc(-1 * var(--trimmer-width)) 0 var(--well);
+  cursor: ew-resize;
+  touch-action: none;
+}
 
-.ruler { display: flex; height: 24px; background: var(--panel); }
+.ruler {
+  display: flex;
+  height: 24px;
+  background: var(--panel);
+  box-shadow: calc(-1 * var(--trimmer-width)) 0 var(--panel);
+}
 
 .ruler span {
   flex: 1;
@@ -58,7 +68,7 @@ h2 { margin: 0; padding: 0 12px; font-size: 1rem; line-height: 32px; }
 
 .playhead-lane {
   position: absolute;
-  inset: 0 var(--lane-margin) 0 var(--head-width);
+  inset: 0 var(--lane-margin) 0 calc(var(--head-width) + var(--trimmer-width));
   z-index: 3;
   pointer-events: none;
 }

@@ -9,7 +9,7 @@
 
 .silent :global(.lane) > :global(*) { opacity: 0.35; }
 
-.head { display: flex; align-items: center; min-width: 0; padding: 0 16px 0 24px; }
+.head { display: flex; align-items: center; min-width: 0; padding: 0 2px 0 24px; }
 
 .name {
   display: grid;
@@ -41,6 +41,6 @@ small {
 .pips .lit { background: var(--hue); }
 
 @media (width < 600px) {
-  .head { padding: 0 12px 0 14px; font-size: 12px; }
+  .head { padding: 0 0 0 14px; font-size: 12px; }
   .pips { display: none; }
 }
