@@ -48,7 +48,14 @@ pub view Slider(label: Str, amount: Int, least: Int, most: Int, on.adjust: Int) 
 }
 
 // A row of the inspector, with a slider to explore by and a number to be exact with.
-pub view Setting(label: Str, amount: Int, least: Int, most: Int, unit: Str? = none, on.adjust: Int) {
+pub view Setting(
+  label: Str,
+  amount: Int,
+  least: Int,
+  most: Int,
+  unit: Str? = none,
+  on.adjust: Int,
+) {
   <div class="setting">
     <span>{label}</span>
     <Slider label={label} amount={amount} least={least} most={most} on.adjust={on.adjust(value)}/>
@@ -65,7 +72,15 @@ pub view Setting(label: Str, amount: Int, least: Int, most: Int, unit: Str? = no
 
 // A row of the inspector for something that differs from one particle to the next. An end
 // that's typed past the other takes it along.
-pub view RangeSetting(label: Str, low: Int, high: Int, least: Int, most: Int, unit: Str, on.adjust: Range) {
+pub view RangeSetting(
+  label: Str,
+  low: Int,
+  high: Int,
+  least: Int,
+  most: Int,
+  unit: Str,
+  on.adjust: Range,
+) {
   var range = Range { low, high }
 
   task follow_the_effect {

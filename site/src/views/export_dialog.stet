@@ -86,7 +86,11 @@ view Report() {
     view cell(row, field) {
       match field {
         "minimum" => "{row.minimum}%"
-        "lowest_share" => if row.lowest_share is some(percent) { "{percent}%" } else { "No particles" }
+        "lowest_share" => if row.lowest_share is some(percent) {
+          "{percent}%"
+        } else {
+          "No particles"
+        }
         else => "{@report.cell_text(row, field)}"
       }
     }

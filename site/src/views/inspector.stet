@@ -106,7 +106,9 @@ view Minimum(emitter: Emitter) {
     <div class="lowest">
       if @lowest is some(share) {
         <p class="hint" class.is-short={@is_short}>"Lowest share: {share.percent}%"</p>
-        <button class="small" on.click={playhead.seek(share.frame)}>"Go to frame {share.frame}"</button>
+        <button class="small" on.click={playhead.seek(share.frame)}>
+          "Go to frame {share.frame}"
+        </button>
       } else {
         <p class="hint">"It has no particles, so it needs nothing."</p>
       }

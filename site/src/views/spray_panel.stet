@@ -90,9 +90,7 @@ pub view SprayPanel(spray: Spray, generation: Int, has_own_color: Bool = true) {
     on.adjust={adjust(it => it.sway = value)}
   />
   if generation == 0 {
-    <p class="hint">
-      "A shorter life is often the cheapest way to ease a crowd."
-    </p>
+    <p class="hint">"A shorter life is often the cheapest way to ease a crowd."</p>
   }
 }
 

@@ -19,7 +19,11 @@ pub view Shortage() {
     if @names.size == 1 { "is short of its minimum." } else { "are short of their minimums." }
   </strong>
   " The minimums need a limit of {preview.needed_limit.with_commas()}"
-  if preview.needed_limit > max_limit { ", and it can't be over {max_limit.with_commas()}." } else { "." }
+  if preview.needed_limit > max_limit {
+    ", and it can't be over {max_limit.with_commas()}."
+  } else {
+    "."
+  }
 }
 
 pub view Verdict() {
