@@ -12,6 +12,15 @@ pub spec fn crowd(particles: [Particle], is_kept: [Bool], frame: Int) -> Int {
   range_list(0, particles.size).count(id => is_kept[id] and particles[id].is_alive_at(frame))
 }
 
+// How many of those are this emitter's.
+pub spec fn crowd_from(emitter: Int, particles: [Particle], is_kept: [Bool], frame: Int) -> Int {
+  require is_kept.size == particles.size
+
+  range_list(0, particles.size).count(id => {
+    is_kept[id] and particles[id].is_alive_at(frame) and particles[id].emitter == emitter
+  })
+}
+
 pub spec fn lost_its_parent(particle: Particle, is_kept: [Bool]) -> Bool {
   particle.parent is some(parent) and parent < is_kept.size and not is_kept[parent]
 }
@@ -77,7 +86,7 @@ pub fn thin(swarm: Swarm, is_held: [Bool], limit: Limit) -> List<Bool> {
   claim every id in 0..result.size { is_settled(id, swarm.particles, is_held, result, limit) }
 
   particles = swarm.particles
-  order = turns(particles, is_held)
+  order = turns(particles, is_held, ranks_given(swarm, is_held))
   var is_kept = List.filled(particles.size, false)
   var alive = List.filled(horizon, 0)
   for turn, id in order {
@@ -109,16 +118,40 @@ pub fn thin(swarm: Swarm, is_held: [Bool], limit: Limit) -> List<Bool> {
 }
 
 // The order in which particles ask for room. A parent's turn comes before its children's.
-fn turns(particles: [Particle], is_held: [Bool]) -> List<Int> {
-  ranks = ranks_given(particles, is_held)
+fn turns(particles: [Particle], is_held: [Bool], ranks: [Int]) -> List<Int> {
+  proved require is_held.size == particles.size == ranks.size
+  claim every id in result { 0 <= id < particles.size }
+  claim every id in 0..particles.size { result.has(id) }
+  claim every later in 0..result.size {
+    every earlier in 0..later {
+      place(particles, is_held, ranks, result[earlier])
+        < place(particles, is_held, ranks, result[later])
+    }
+  }
+
   var ids = List.filled_by(particles.size, id => id)
-  ids.sort_by(id => (not is_held[id], -particles[id].importance, ranks[id], id))
+  ids.sort_by(id => place(particles, is_held, ranks, id))
   ids
+}
+
+fn place(particles: [Particle], is_held: [Bool], ranks: [Int], id: Int) -> (Int, Int, Int, Int) {
+  (-Int(is_held[id]), -particles[id].importance, ranks[id], id)
 }
 
 // An emitter's held particles may have any few of its ranks, so they're spread over all of them
 // again. Then equals ask for what they hold at the same pace.
-fn ranks_given(particles: [Particle], is_held: [Bool]) -> List<Int> {
+fn ranks_given(swarm: Swarm, is_held: [Bool]) -> List<Int> {
+  proved require is_held.size == swarm.particles.size
+  claim result.size == swarm.particles.size
+  claim every id, particle in swarm.particles {
+    if particle.parent is some(parent) and is_held[parent] == is_held[id] {
+      result[parent] <= result[id]
+    }
+  }
+
+  claim never panics
+
+  particles = swarm.particles
   var lines = List.filled(max_emitters, List<Int>())
   for id, particle in particles {
     if is_held[id] { lines[particle.emitter].push(particle.turn.rank) }

@@ -1,5 +1,5 @@
 // The figures that the page shows about a version.
-import ./budget { crowd }
+import ./budget { crowd, crowd_from }
 import ./clip { Frame }
 import ./effect { Emitter, EmitterId, max_emitters }
 import ./swarm { Particle }
@@ -14,12 +14,27 @@ pub fn Census.of(version: Version, length: Frame) -> Census {
     result.alive[frame] == crowd(version.swarm.particles, version.is_kept, frame)
   }
 
+  claim result.by_emitter.size == max_emitters
+  claim every emitter, counts in result.by_emitter {
+    counts.size == length and every frame in 0..length {
+      counts[frame] == crowd_from(emitter, version.swarm.particles, version.is_kept, frame)
+    }
+  }
+
   var by_emitter = List.filled(max_emitters, List.filled(length, 0))
   for id, particle in version.swarm.particles {
     invariant by_emitter.size == max_emitters and by_emitter.all(counts => counts.size == length)
     invariant every frame in 0..length {
       by_emitter.sum(counts => counts[frame])
         == range_list(0, id).count(other => version.shows(other, frame))
+    }
+
+    invariant every emitter in 0..max_emitters {
+      every frame in 0..length {
+        by_emitter[emitter][frame] == range_list(0, id).count(other => {
+          version.shows(other, frame) and version.swarm.particles[other].emitter == emitter
+        })
+      }
     }
 
     if not version.is_kept[id] { continue }
@@ -85,9 +100,25 @@ pub fn Census.lowest_share(self, original: Census, emitter: EmitterId) -> Share?
   Share { frame: lowest, percent: 100 * kept[lowest] / all[lowest] }
 }
 
+pub spec fn covers(spans: [Span], frame: Int) -> Bool {
+  any span in spans { span.start <= frame < span.end }
+}
+
 fn spans_where(is_marked: [Bool]) -> List<Span> {
+  claim every frame: Int {
+    covers(result, frame) == (0 <= frame < is_marked.size and is_marked[frame])
+  }
+
   var spans = List<Span>()
   for frame in 0..is_marked.size {
+    invariant every other: Int {
+      covers(spans, other) == (0 <= other < frame and is_marked[other])
+    }
+
+    invariant if frame > 0 and is_marked[frame - 1] {
+      spans.last() is some(last) and last.start < last.end == frame
+    }
+
     if not is_marked[frame] { continue }
     if frame == 0 or not is_marked[frame - 1] { spans.push(Span { start: frame, end: frame }) }
     spans[spans.size - 1].end = frame + 1

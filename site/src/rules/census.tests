@@ -60,3 +60,20 @@ test "a frame is short by its minimum rounded up, and an empty one never is" {
   spans = census_of([5, 5, 6, 0, 13, 0]).short_spans(census_of([20, 20, 20, 0, 50, 1]), emitter)
   expect spans == [Span { start: 0, end: 2 }, Span { start: 5, end: 6 }]
 }
+
+test "the lowest share is the least on any frame, and is under the minimum just when it's short" (
+  sketch: Sketch,
+) {
+  pair = Pair.of(sketched(sketch))
+  (all, kept) = (Census.of(pair.original, 60), Census.of(pair.lighter, 60))
+  for emitter in pair.effect.emitters {
+    (whole, left) = (all.by_emitter[emitter.id], kept.by_emitter[emitter.id])
+    frames = List.filled_by(60, frame => frame).filter(frame => whole[frame] > 0)
+    first = frames.min_by(frame => 1_000_000_000 * left[frame] / whole[frame])
+    lowest = kept.lowest_share(all, emitter.id)
+    expect lowest?.frame == first
+    expect lowest?.percent == frames.map(frame => 100 * left[frame] / whole[frame]).min()
+    expect kept.short_spans(all, emitter).is_empty()
+      == ((lowest?.percent else 100) >= emitter.minimum)
+  }
+}

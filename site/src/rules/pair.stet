@@ -3,7 +3,7 @@
 import ./bake { bake }
 import ./budget { crowd, is_settled }
 import ./effect { Effect }
-import ./holding { hold }
+import ./holding { hold, is_needed, meets_the_minimums }
 import ./recipe { belongs }
 import ./version { Version }
 
@@ -18,6 +18,11 @@ pub type Pair {
   }
   claim not @original.is_kept.has(false)
   claim identical(@held.swarm, @original.swarm) and identical(@lighter.swarm, @original.swarm)
+  claim meets_the_minimums(@held.is_kept, @original, @effect)
+  claim every id in 0..@held.is_kept.size {
+    if @held.is_kept[id] { is_needed(id, @held.is_kept, @original, @effect) }
+  }
+
   claim every frame: Int {
     crowd(@lighter.swarm.particles, @lighter.is_kept, frame) <= @effect.limit
   }
