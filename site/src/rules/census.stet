@@ -111,6 +111,7 @@ fn spans_where(is_marked: [Bool]) -> List<Span> {
 
   var spans = List<Span>()
   for frame in 0..is_marked.size {
+    // The spans so far cover just the marked frames so far.
     invariant every other: Int {
       covers(spans, other) == (0 <= other < frame and is_marked[other])
     }

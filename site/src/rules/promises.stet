@@ -2,7 +2,7 @@
 // for every swarm, limit and frame, and whichever particles are held.
 import ./budget { crowd, crowd_from, rivals }
 import ./census { Census, covers }
-import ./effect { Emitter, Limit, ids_differ }
+import ./effect { Emitter, Limit }
 import ./export { Entry, Export }
 import ./flight { Point }
 import ./pair { Pair }
@@ -92,7 +92,6 @@ pub proof fn none_is_short_at_the_needed_limit(pair: Pair, emitter: Emitter, fra
   claim not is_short(emitter, pair, frame)
 
   particles = pair.held.swarm.particles
-  ids_differ(pair.effect)
   prove pair.effect.minimum_of(emitter.id) == emitter.minimum
   prove every moment: Int {
     crowd(particles, pair.held.is_kept, moment) <= pair.effect.limit
