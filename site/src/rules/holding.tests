@@ -85,3 +85,11 @@ test "frames after the effect's end need nothing" {
   frames = births(held_alone(late, 1))
   expect frames == [240]
 }
+
+// README.md gives these figures as the limit of the rule.
+test "a stream holds little over its share, and whole rockets hold a good deal more" {
+  stream = plain_emitter(0, end: 240, rate: 300, life: 60)
+  rockets = plain_emitter(0, end: 240, rate: 12, life: 30, bursts: [plain_burst(26, 60)])
+  expect [100, 20].map(share => Census.of(held_alone(stream, share), 300).peak()) == [300, 63]
+  expect [100, 20].map(share => Census.of(held_alone(rockets, share), 300).peak()) == [318, 106]
+}
