@@ -2,14 +2,14 @@
   container-type: size;
   display: grid;
   grid-template-columns: 1fr 1fr;
-  gap: 14px 20px;
+  gap: 9px 20px;
   align-content: safe center;
   height: 100%;
   overflow: hidden auto;
   background: radial-gradient(ellipse at 50% 60%, #1d1838, var(--well) 75%);
 }
 
-.stage > :global(#verdict) { grid-column: 1 / -1; padding: 0 8px 4px; text-align: center; }
+.stage > :global(#verdict) { grid-column: 1 / -1; padding: 0 8px 3px; text-align: center; }
 .stage > :global(#verdict) :global(strong:not(.shortage)) { color: var(--foreground); }
 
 /* A phone is as large as fits both beside the other and under its caption. */
