@@ -53,6 +53,7 @@ pub data Emitter is Json {
   source: Source,
   spray: Spray,
   bursts: List<Burst> = [],
+  has_no_duds: Bool = false,
   is_muted: Bool = false,
 } where bursts.size <= max_bursts
 

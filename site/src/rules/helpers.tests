@@ -63,6 +63,19 @@ pub fn coins_and_confetti(
   Effect { ..effect_of(emitters), seconds: 5, limit: 20 }
 }
 
+// The rocket leaves on frame 0, and bursts into 20 on frame 30, just as 20 more important coins
+// come. The limit is 20.
+pub fn rocket_and_coins(has_no_duds: Bool) -> Effect {
+  rocket = plain_emitter(0, end: 1, bursts: [plain_burst(20, 30)])
+  coins = plain_emitter(1, start: 30, end: 31, rate: 1200, life: 60, importance: 5)
+  emitters: List<Emitter> = [
+    Emitter { ..rocket, name: "Rocket", has_no_duds },
+    Emitter { ..coins, name: "Coins" },
+  ]
+
+  Effect { ..effect_of(emitters), seconds: 5, limit: 20 }
+}
+
 // Generated effects are built from these, which keeps them small and crowded.
 pub type Few = Int where 1 <= it <= 6
 

@@ -32,3 +32,7 @@ test "at a sample's own limit, no emitter is short or ever vanishes" {
     expect kept.lowest_share(all, emitter.id) is some(share) and share.percent >= 10
   }
 }
+
+test "every sample starts with No duds off" {
+  expect not each(Sample.all).effect().emitters.any(emitter => emitter.has_no_duds)
+}

@@ -12,7 +12,7 @@ fn add_burst(edit emitter: Emitter) {
   emitter.bursts.push(burst)
 }
 
-pub view BurstsPanel(bursts: List<Burst>) {
+pub view BurstsPanel(bursts: List<Burst>, has_no_duds: Bool) {
   <p class="hint">
     if bursts.is_empty() {
       "These particles just fade away. Each could die into a smaller burst instead."
@@ -21,6 +21,7 @@ pub view BurstsPanel(bursts: List<Burst>) {
       "If it's thinned out, they all go with it."
     }
   </p>
+  if not bursts.is_empty() { <NoDuds is_on={has_no_duds}/> }
   for position, burst in bursts key position { <BurstSettings burst={burst} position={position}/> }
   if bursts.size < max_bursts {
     <button on.click={selection.change(it => add_burst(edit it))}>
@@ -28,6 +29,20 @@ pub view BurstsPanel(bursts: List<Burst>) {
       if bursts.is_empty() { "Burst on death" } else { "Make those burst too" }
     </button>
   }
+}
+
+view NoDuds(is_on: Bool) {
+  <label>
+    <input
+      type="checkbox"
+      role="switch"
+      aria-describedby="no-duds-hint"
+      checked={is_on}
+      on.change={selection.change(it => it.has_no_duds = checked)}
+    />
+    "No duds"
+  </label>
+  <p id="no-duds-hint" class="hint">"Leaves out a particle if none of its first burst has room."</p>
 }
 
 view BurstSettings(burst: Burst, position: Int) {

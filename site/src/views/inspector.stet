@@ -42,7 +42,7 @@ pub view Inspector() {
             :timing => <TimingPanel clip={emitter.clip}/>
             :source => <SourcePanel source={emitter.source}/>
             :particle => <SprayPanel spray={emitter.spray} generation={0}/>
-            :bursts => <BurstsPanel bursts={emitter.bursts}/>
+            :bursts => <BurstsPanel bursts={emitter.bursts} has_no_duds={emitter.has_no_duds}/>
           }
         </tabs.Panel>
       </div>
