@@ -107,6 +107,11 @@ pub fn Effect.emitter(self, id: EmitterId) -> edit Emitter? {
 // An id that no emitter has needs nothing.
 pub fn Effect.minimum_of(self, id: EmitterId) -> Percent { @emitter(id)?.minimum else 0 }
 
+// The emitters whose duds are left out.
+pub fn Effect.dudless(self) -> List<EmitterId> {
+  @emitters.filter(emitter => emitter.has_no_duds).map(emitter => emitter.id)
+}
+
 // Adds a copy in front, with its own id and name. Returns the id, or none if the effect is full.
 pub fn Effect.add(edit self, model: Emitter) -> EmitterId? {
   for id in 0..max_emitters {

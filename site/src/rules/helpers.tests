@@ -3,6 +3,7 @@ import ./clip { Clip, Frame, Rate }
 import ./effect { Burst, BurstSize, Effect, Emitter, EmitterId, Importance, Limit, Percent, Source }
 import ./pair { Pair }
 import ./spray { Life, Lives, Speeds, Spray }
+import ./swarm { Particle }
 import ./version { Version }
 
 pub fn plain_spray(life: Life) -> Spray {
@@ -122,4 +123,34 @@ pub fn sketched(sketch: Sketch) -> Effect {
   }
 
   Effect { ..effect_of(emitters), limit: sketch.limit * sketch.limit }
+}
+
+// A sketch in which lives vary, so that one spark may fit where another doesn't, and in which the
+// emitters have switches. It ends while some rockets are still climbing.
+pub data Display { sketch: Sketch, is_off: (Bool, Bool), spread: Few, delay: Few }
+
+pub fn displayed(display: Display) -> Effect {
+  var effect = Effect { ..sketched(display.sketch), seconds: 1 }
+  for edit emitter in effect.emitters {
+    emitter.has_no_duds = not if emitter.id % 2 == 0 { display.is_off.0 } else { display.is_off.1 }
+    emitter.clip.move_by(6 * display.delay, 60)
+    emitter.spray.life.high += display.spread
+    for edit burst in emitter.bursts { burst.spray.life.high += 2 * display.spread }
+  }
+
+  effect
+}
+
+// The duds of the emitters whose switch is on, from the ticket's words.
+pub fn barred_duds(particles: [Particle], is_kept: [Bool], effect: Effect) -> List<Int> {
+  var has_a_spark = List.filled(particles.size, false)
+  for id, particle in particles {
+    if is_kept[id] and particle.parent is some(parent) { has_a_spark[parent] = true }
+  }
+
+  List.filled_by(particles.size, id => id).filter(id => {
+    emitter = effect.emitter(particles[id].emitter) else panic("it has an emitter")
+    bursts = not emitter.bursts.is_empty() and particles[id].dies < effect.length()
+    emitter.has_no_duds and particles[id].parent is none and bursts and is_kept[id] and not has_a_spark[id]
+  })
 }

@@ -2,9 +2,10 @@
 //
 // An emitter with a minimum starts by holding all of its particles. From its last turn to its
 // first, it then lets go of each one that it can do without. The early turns are spread evenly, and
-// so is what's left.
+// so is what's left. A rocket that mustn't be a dud goes with its last spark, or else both stay.
 import ./budget { crowd_from }
 import ./census { Census }
+import ./duds { vital_sparks }
 import ./effect { Effect, EmitterId, Percent, max_emitters }
 import ./swarm { Particle }
 import ./version { Version }
@@ -54,6 +55,7 @@ pub fn hold(original: Version, effect: Effect) -> Version {
   var is_held = particles.map(particle => effect.minimum_of(particle.emitter) > 0)
   var spare = spare_counts(original.only(is_held), effect)
   var has_held_child = List.filled(particles.size, false)
+  sparks = vital_sparks(original.swarm, effect.dudless())
   order = last_turn_first(particles, is_held)
   for turn, id in order {
     invariant is_held.size == has_held_child.size == particles.size
@@ -91,17 +93,25 @@ pub fn hold(original: Version, effect: Effect) -> Version {
       }
     }
 
+    if not is_held[id] { continue }
     particle = particles[id]
-    end = min(particle.dies, length)
-    if has_held_child[id] or spare[particle.emitter][particle.born..end].has(0) {
+    first = if particle.parent is some(rocket) and is_last_held(id, sparks[rocket], is_held) {
+      rocket
+    } else {
+      id
+    }
+
+    (start, end) = (particles[first].born, min(particle.dies, length))
+    if has_held_child[id] or spare[particle.emitter][start..end].has(0) {
       if particle.parent is some(parent) { has_held_child[parent] = true }
       continue
     }
 
     proof letting_go_takes_one(id, particles, is_held)
     is_held[id] = false
+    is_held[first] = false
     spec before = spare
-    use_spare(edit spare[particle.emitter], particle.born, end)
+    use_spare(edit spare[particle.emitter], start, end)
     prove identical(spare, before.with_item_at(particle.emitter, spare[particle.emitter]))
     prove every emitter: EmitterId {
       every frame in 0..length {
@@ -114,6 +124,10 @@ pub fn hold(original: Version, effect: Effect) -> Version {
   }
 
   original.only(is_held)
+}
+
+fn is_last_held(id: Int, sparks: [Int], is_held: [Bool]) -> Bool {
+  not sparks.is_empty() and sparks.all(spark => spark == id or not is_held[spark])
 }
 
 // For each emitter's id and each frame, how many particles are alive beyond its minimum.

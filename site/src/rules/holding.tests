@@ -1,6 +1,8 @@
 import ./bake { bake }
 import ./effect { BurstSize, Emitter, Seed }
-import ./helpers { Sketch, effect_of, plain_burst, plain_emitter, sketched }
+import ./helpers {
+  Display, Sketch, barred_duds, displayed, effect_of, plain_burst, plain_emitter, sketched,
+}
 
 fn held_in(effect: Effect) -> Version { hold(Version.whole(bake(effect)), effect) }
 
@@ -75,6 +77,37 @@ test "what's held meets every minimum, and wouldn't without any one particle" (s
     if not held.is_kept[id] { continue }
     var fewer = copy held.is_kept
     fewer[id] = false
+    expect not would_do(particles, fewer, effect)
+  }
+}
+
+test "with No duds, a held rocket holds one spark, though its minimum has enough without" {
+  // The second rocket is still climbing while the first one's sparks are alive.
+  var rockets = plain_emitter(0, end: 40, rate: 3, bursts: [plain_burst(20, 5)])
+  expect births(held_alone(rockets, 1)) == [0, 20, 50]
+  rockets.has_no_duds = true
+  expect births(held_alone(rockets, 1)) == [0, 30, 20, 50]
+}
+
+test "with No duds, a rocket that isn't needed goes with its last spark" {
+  volley = plain_emitter(0, end: 1, rate: 600, bursts: [plain_burst(20, 5)])
+  expect births(held_alone(Emitter { ..volley, has_no_duds: true }, 10)).size == 21
+}
+
+test "what's held has no duds, and wouldn't do without a particle and the dud that it leaves" (
+  display: Display,
+) {
+  set_time_limit(120s)
+  effect = displayed(display)
+  held = held_in(effect)
+  particles = held.swarm.particles
+  expect would_do(particles, held.is_kept, effect)
+  expect barred_duds(particles, held.is_kept, effect).is_empty()
+  for id in 0..particles.size {
+    if not held.is_kept[id] { continue }
+    var fewer = copy held.is_kept
+    fewer[id] = false
+    for dud in barred_duds(particles, fewer, effect) { fewer[dud] = false }
     expect not would_do(particles, fewer, effect)
   }
 }
