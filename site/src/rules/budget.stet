@@ -1,7 +1,8 @@
 // Thinning decides which particles fit a limit. They ask for room in turn, the held ones and
 // then the rest, each from the most important. A particle gets room if its parent did and there's
-// space on every frame of its life.
-import ./effect { Limit, max_emitters }
+// space on every frame of its life. A rocket that mustn't be a dud only gets room with a spark.
+import ./duds { vital_sparks }
+import ./effect { EmitterId, Limit, max_emitters }
 import ./swarm { Particle, Swarm, horizon }
 import ./turns { paced }
 
@@ -69,7 +70,7 @@ pub spec fn is_settled(
 }
 
 // Says whether each of the swarm's particles is kept.
-pub fn thin(swarm: Swarm, is_held: [Bool], limit: Limit) -> List<Bool> {
+pub fn thin(swarm: Swarm, is_held: [Bool], limit: Limit, dudless: [EmitterId]) -> List<Bool> {
   proved require is_held.size == swarm.particles.size
   proved require every id, particle in swarm.particles {
     if lost_its_parent(particle, is_held) { not is_held[id] }
@@ -87,6 +88,7 @@ pub fn thin(swarm: Swarm, is_held: [Bool], limit: Limit) -> List<Bool> {
 
   particles = swarm.particles
   order = turns(particles, is_held, ranks_given(swarm, is_held))
+  sparks = vital_sparks(swarm, dudless)
   var is_kept = List.filled(particles.size, false)
   var alive = List.filled(horizon, 0)
   for turn, id in order {
@@ -103,18 +105,38 @@ pub fn thin(swarm: Swarm, is_held: [Bool], limit: Limit) -> List<Bool> {
     invariant every other in order[..turn] { is_settled(other, particles, is_held, is_kept, limit) }
 
     particle = particles[id]
-    if particle.parent is some(parent) and not is_kept[parent] { continue }
-    if alive[particle.born..particle.dies].any(count => count >= limit) {
-      proof all_are_rivals(id, particles, is_held, is_kept)
+    if is_kept[id] { continue }
+    if particle.parent is some(parent) and not is_kept[parent] {
+      // A held rocket that had no room for a held spark may still be kept with another.
+      if sparks[parent].is_empty() { continue }
+      if not has_room(particle, alive, limit) or not has_room(particles[parent], alive, limit) {
+        continue
+      }
+
+      keep(parent, particles, edit is_kept, edit alive)
+    } else if not has_room(particle, alive, limit) {
       continue
+    } else if not sparks[id].is_empty() {
+      // Only a held spark may take room ahead of held particles.
+      spark = sparks[id].first_where(
+        it => is_held[it] == is_held[id] and has_room(particles[it], alive, limit)
+      ) else continue
+      keep(spark, particles, edit is_kept, edit alive)
     }
 
-    proof keeping_adds_one(id, particles, is_held, is_kept)
-    is_kept[id] = true
-    for frame in particle.born..particle.dies { alive[frame] += 1 }
+    keep(id, particles, edit is_kept, edit alive)
   }
 
   is_kept
+}
+
+fn has_room(particle: Particle, alive: [Int], limit: Int) -> Bool {
+  alive[particle.born..particle.dies].all(count => count < limit)
+}
+
+fn keep(id: Int, particles: [Particle], edit is_kept: List<Bool>, edit alive: List<Int>) {
+  is_kept[id] = true
+  for frame in particles[id].born..particles[id].dies { alive[frame] += 1 }
 }
 
 // The order in which particles ask for room. A parent's turn comes before its children's.

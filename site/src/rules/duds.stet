@@ -14,7 +14,9 @@ pub fn vital_sparks(swarm: Swarm, dudless: [EmitterId]) -> List<List<Int>> {
   particles = swarm.particles
   var sparks = List.filled(particles.size, List<Int>())
   for id, particle in particles {
-    if particle.parent is some(rocket) and particle.generation == 1 and dudless.has(particle.emitter) {
+    if particle.parent is some(rocket)
+        and particle.generation == 1
+        and dudless.has(particle.emitter) {
       sparks[rocket].push(id)
     }
   }

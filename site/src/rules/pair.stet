@@ -38,6 +38,6 @@ pub fn Pair.of(effect: Effect) -> Pair {
 
   original = Version.whole(bake(effect))
   held = hold(original, effect)
-  lighter = held.filled_to(effect.limit)
+  lighter = held.filled_to(effect.limit, effect.dudless())
   Pair { effect, original, held, lighter }
 }

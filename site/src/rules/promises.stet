@@ -2,7 +2,7 @@
 // for every swarm, limit and frame, and whichever particles are held.
 import ./budget { crowd, crowd_from, rivals }
 import ./census { Census, covers }
-import ./effect { Emitter, Limit }
+import ./effect { Emitter, EmitterId, Limit }
 import ./export { Entry, Export }
 import ./flight { Point }
 import ./pair { Pair }
@@ -10,14 +10,14 @@ import ./sprite { pose }
 import ./swarm { Particle }
 import ./version { Version }
 
-pub proof fn never_exceeds_the_limit(held: Version, limit: Limit, frame: Int) {
-  claim held.filled_to(limit).sprites(frame).size <= limit
+pub proof fn never_exceeds_the_limit(held: Version, limit: Limit, dudless: [EmitterId], frame: Int) {
+  claim held.filled_to(limit, dudless).sprites(frame).size <= limit
 }
 
 // Whatever the lighter version draws, the original draws on the same frame, in the same place.
-pub proof fn survivors_follow_their_paths(held: Version, limit: Limit, frame: Int) {
+pub proof fn survivors_follow_their_paths(held: Version, limit: Limit, dudless: [EmitterId], frame: Int) {
   spec original = Version.whole(held.swarm)
-  claim every survivor in held.filled_to(limit).sprites(frame) {
+  claim every survivor in held.filled_to(limit, dudless).sprites(frame) {
     any sprite in original.sprites(frame) { identical(sprite, survivor) }
   }
 }
@@ -38,10 +38,10 @@ pub proof fn removal_takes_every_descendant(version: Version, removed: Int, id: 
 
 // Removing everything would keep the three rules above, so this says that thinning does no needless
 // harm. A particle is kept if its parent is, and the original is within the limit all its life.
-pub proof fn quiet_moments_are_left_alone(held: Version, limit: Limit, id: Int) {
+pub proof fn quiet_moments_are_left_alone(held: Version, limit: Limit, dudless: [EmitterId], id: Int) {
   spec swarm = held.swarm
   spec original = Version.whole(swarm)
-  spec lighter = held.filled_to(limit)
+  spec lighter = held.filled_to(limit, dudless)
 
   require 0 <= id < swarm.particles.size
   require if swarm.particles[id].parent is some(parent) { lighter.is_kept[parent] }

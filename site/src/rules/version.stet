@@ -1,7 +1,7 @@
 // A version is a swarm, and a choice of which of its particles to show. The original and the
 // lighter version share one swarm, which can't be changed, so thinning has no way to alter a path.
 import ./budget { crowd, is_settled, lost_its_parent }
-import ./effect { Limit }
+import ./effect { EmitterId, Limit }
 import ./sprite { Sprite, pose }
 import ./swarm { Swarm }
 
@@ -30,7 +30,7 @@ pub fn Version.only(self, take is_kept: List<Bool>) -> Version {
 }
 
 // The lighter version, in which this one's particles are the held ones.
-pub fn Version.filled_to(self, limit: Limit) -> Version {
+pub fn Version.filled_to(self, limit: Limit, dudless: [EmitterId]) -> Version {
   claim identical(result.swarm, @swarm)
   claim every frame: Int { crowd(@swarm.particles, result.is_kept, frame) <= limit }
 
@@ -38,7 +38,7 @@ pub fn Version.filled_to(self, limit: Limit) -> Version {
     is_settled(id, @swarm.particles, @is_kept, result.is_kept, limit)
   }
 
-  Version { swarm: @swarm, is_kept: budget.thin(@swarm, @is_kept, limit) }
+  Version { swarm: @swarm, is_kept: budget.thin(@swarm, @is_kept, limit, dudless) }
 }
 
 pub fn Version.shows(self, id: Int, frame: Int) -> Bool {
