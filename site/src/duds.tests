@@ -1,7 +1,8 @@
 // The "No duds" switch, and what the page shows of a dud that's left out.
 import json
 import test_tabs { BrowserTab, css, open_tab, role, wait }
-import ./pages { Way, open_by, open_effect, saved_effect }
+import ./pages { Way, alive, enter, open_by, open_effect, saved_effect }
+import ./rules/export { Export }
 import ./rules/helpers { rocket_and_coins }
 
 with test_tabs
@@ -84,4 +85,38 @@ test "the switch is in reach on a phone" {
   tab.resize(390, 800)
   tab.click("No duds")
   expect switches(tab) == [true, false] and not tab.overflows_horizontally(css("html"))
+}
+
+test "a dud that's left out is missing from the counts and the graph, and gets red dashes" {
+  tab = open_bursts(false)
+  enter(tab, "Frame", "10")
+  expect alive(tab) == ["1", "1"] and tab.texts(css(".kept")) == ["4% kept", "100% kept"]
+  expect frames_dashed(tab) == 30.0 and is_on_the_graph(tab)
+
+  tab.click("No duds")
+  expect alive(tab) == ["1", "0"] and tab.texts(css(".kept")) == ["0% kept", "100% kept"]
+  expect frames_dashed(tab) == 60.0 and not is_on_the_graph(tab)
+}
+
+fn frames_dashed(tab: BrowserTab) -> F64 {
+  (300.0 * tab.bounding_box(css(".thinned")).width / tab.bounding_box(css("#graph")).width).round()
+}
+
+// Whether the lighter version's top band, which is the rocket's, reaches 1 on frame 10.
+fn is_on_the_graph(tab: BrowserTab) -> Bool {
+  (tab.attribute(css("#graph .lighter polygon:last-of-type"), "points") else "").contains(" 10,1 ")
+}
+
+test "Export counts a dud as crowded out and its burst as lost with it, and doesn't list it" {
+  (is_on, report, rockets) = each((false, "1 20 0", 1), (true, "0 1 20", 0))
+  tab = open_bursts(is_on)
+  tab.click("Export")
+  cells = tab.texts(css("dialog td"))
+  expect cells[0] == "Coins" and cells[4..7] == ["20", "0", "0"]
+  expect cells[7] == "Rocket" and cells[11..].join(" ") == report
+
+  tab.click("Download JSON")
+  particles = json.decode<Export>(tab.downloads()[0].body).particles
+  expect particles.size == 20 + rockets and particles.count(it => it.emitter == "Coins") == 20
+  expect not tab.downloads()[0].text().contains("duds")
 }

@@ -1,7 +1,7 @@
 import test_tabs { BrowserTab, TestColor, css, wait }
 import ./pages { alive, enter, open_effect, saved_effect }
 import ./rules/effect { Effect, Emitter, Importance, Source }
-import ./rules/helpers { effect_of, plain_emitter }
+import ./rules/helpers { effect_of, plain_emitter, rocket_and_coins }
 
 with test_tabs
 
@@ -96,6 +96,18 @@ test "a removed particle can be outlined, and still isn't counted" {
   tab.click("Show removed")
   expect List.filled_by(14, step => is_painted(tab, "lighter", 170.0 + F64(step), 100.0)).has(true)
   expect not is_painted(tab, "lighter", 160.0, 100.0) and alive(tab) == ["2", "1"]
+}
+
+test "a dud that's left out can be outlined" {
+  var effect = rocket_and_coins(true)
+  effect.emitters[0].source = drifter(0, 100, 3).source
+  effect.emitters[0].spray.size = 40
+  tab = open_effect(effect)
+  enter(tab, "Frame", "10")
+  edge = List.filled_by(24, step => 110.0 + F64(step))
+  expect not edge.any(x => is_painted(tab, "lighter", x, 100.0))
+  tab.click("Show removed")
+  expect edge.any(x => is_painted(tab, "lighter", x, 100.0)) and alive(tab) == ["1", "0"]
 }
 
 test "dragging the pin moves the source, which stops at the screen's edge" {

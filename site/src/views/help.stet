@@ -24,7 +24,8 @@ pub view Help(on.close) {
           "The lighter version removes particles until no frame is over the limit, starting with "
           "the least important. Each goes for its whole life, with everything that it would have "
           "spawned, and the rest keep their paths. Red dashes under a clip show when some of its "
-          "particles are missing."
+          "particles are missing. Under Bursts, “No duds” also removes a rocket that would lose "
+          "all of its sparks."
         </p>
         <h3>"Keep a little of everything"</h3>
         <p>
