@@ -1,7 +1,7 @@
 // Thinning decides which particles fit a limit. They ask for room in turn, the held ones and
 // then the rest, each from the most important. A particle gets room if its parent did and there's
 // space on every frame of its life. A rocket that mustn't be a dud only gets room with a spark.
-import ./duds { vital_sparks }
+import ./duds { has_no_duds, is_vital, needs_a_spark, sparks_are_alike, vital_sparks }
 import ./effect { EmitterId, Limit, max_emitters }
 import ./swarm { Particle, Swarm, horizon }
 import ./turns { paced }
@@ -51,9 +51,22 @@ pub spec fn rivals(
   })
 }
 
-// The particle is kept, or its parent isn't, or at some moment of its life its rivals use up the
-// limit.
-pub spec fn is_settled(
+// At some moment in the life of `during`, the particle's rivals use up the limit.
+pub spec fn is_crowded_out(
+  id: Int,
+  during: Particle,
+  particles: [Particle],
+  is_held: [Bool],
+  is_kept: [Bool],
+  limit: Int,
+) -> Bool {
+  require is_held.size == is_kept.size == particles.size, 0 <= id < particles.size
+
+  any frame in during.born..during.dies { rivals(id, particles, is_held, is_kept, frame) >= limit }
+}
+
+// Each of the rocket's sparks has no room for itself, or none for the rocket.
+pub spec fn has_no_room_to_burst(
   id: Int,
   particles: [Particle],
   is_held: [Bool],
@@ -62,11 +75,52 @@ pub spec fn is_settled(
 ) -> Bool {
   require is_held.size == is_kept.size == particles.size, 0 <= id < particles.size
 
+  every spark in 0..particles.size {
+    if particles[spark].parent == id {
+      is_crowded_out(spark, particles[spark], particles, is_held, is_kept, limit)
+        or is_crowded_out(spark, particles[id], particles, is_held, is_kept, limit)
+    }
+  }
+}
+
+// The particle is kept, or its parent isn't, or it's crowded out, or it would be a dud.
+pub spec fn is_settled(
+  id: Int,
+  particles: [Particle],
+  is_held: [Bool],
+  is_kept: [Bool],
+  limit: Int,
+  dudless: [EmitterId],
+) -> Bool {
+  require is_held.size == is_kept.size == particles.size, 0 <= id < particles.size
+
   is_kept[id]
     or lost_its_parent(particles[id], is_kept)
-    or any frame in particles[id].born..particles[id].dies {
-      rivals(id, particles, is_held, is_kept, frame) >= limit
-    }
+    or is_crowded_out(id, particles[id], particles, is_held, is_kept, limit)
+    or (needs_a_spark(id, particles, dudless)
+      and has_no_room_to_burst(id, particles, is_held, is_kept, limit))
+}
+
+// What's known once a particle has had its turn. A rocket that needs a spark isn't settled until
+// they've all had theirs.
+spec fn has_asked(
+  id: Int,
+  particles: [Particle],
+  is_held: [Bool],
+  is_kept: [Bool],
+  limit: Int,
+  dudless: [EmitterId],
+) -> Bool {
+  require is_held.size == is_kept.size == particles.size, 0 <= id < particles.size
+
+  is_kept[id]
+    or is_crowded_out(id, particles[id], particles, is_held, is_kept, limit)
+    or needs_a_spark(id, particles, dudless)
+    or (particles[id].parent is some(parent)
+      and parent < is_kept.size
+      and not is_kept[parent]
+      and (not is_vital(particles[id], dudless)
+        or is_crowded_out(id, particles[parent], particles, is_held, is_kept, limit)))
 }
 
 // Says whether each of the swarm's particles is kept.
@@ -79,15 +133,27 @@ pub fn thin(swarm: Swarm, is_held: [Bool], limit: Limit, dudless: [EmitterId]) -
   claim result.size == swarm.particles.size
   claim every frame: Int { crowd(swarm.particles, result, frame) <= limit }
 
-  // A particle is removed if its parent is, or if it's crowded out, and for no other reason.
+  // A particle is removed if its parent is, or if it's crowded out or a dud, and for no other
+  // reason.
   claim every id, particle in swarm.particles {
     if lost_its_parent(particle, result) { not result[id] }
   }
 
-  claim every id in 0..result.size { is_settled(id, swarm.particles, is_held, result, limit) }
+  claim every id in 0..result.size {
+    is_settled(id, swarm.particles, is_held, result, limit, dudless)
+  }
+
+  claim has_no_duds(swarm.particles, result, dudless)
 
   particles = swarm.particles
-  order = turns(particles, is_held, ranks_given(swarm, is_held))
+  ranks = ranks_given(swarm, is_held)
+  order = turns(particles, is_held, ranks)
+  prove every id in 0..particles.size {
+    if particles[id].parent is some(parent) {
+      place(particles, is_held, ranks, parent) < place(particles, is_held, ranks, id)
+    }
+  }
+
   sparks = vital_sparks(swarm, dudless)
   var is_kept = List.filled(particles.size, false)
   var alive = List.filled(horizon, 0)
@@ -97,37 +163,96 @@ pub fn thin(swarm: Swarm, is_held: [Bool], limit: Limit, dudless: [EmitterId]) -
 
     invariant every frame: Int { crowd(particles, is_kept, frame) <= limit }
     invariant every other in 0..particles.size {
+      if is_kept[other] { not lost_its_parent(particles[other], is_kept) }
+    }
+
+    invariant every other in 0..particles.size {
       if is_kept[other] {
-        order[..turn].has(other) and not lost_its_parent(particles[other], is_kept)
+        every later in turn..order.size { is_rival(other, order[later], particles, is_held) }
       }
     }
 
-    invariant every other in order[..turn] { is_settled(other, particles, is_held, is_kept, limit) }
+    invariant has_no_duds(particles, is_kept, dudless)
+    invariant every earlier in 0..turn {
+      has_asked(order[earlier], particles, is_held, is_kept, limit, dudless)
+    }
 
-    particle = particles[id]
+    proof all_are_rivals(id, particles, is_held, is_kept)
+    proof sparks_are_alike(id, sparks, swarm, dudless)
     if is_kept[id] { continue }
-    if particle.parent is some(parent) and not is_kept[parent] {
-      // A held rocket that had no room for a held spark may still be kept with another.
-      if sparks[parent].is_empty() { continue }
-      if not has_room(particle, alive, limit) or not has_room(particles[parent], alive, limit) {
-        continue
-      }
-
-      keep(parent, particles, edit is_kept, edit alive)
-    } else if not has_room(particle, alive, limit) {
+    partner = partner_for(id, swarm, sparks, is_held, is_kept, alive, limit) else {
+      prove has_asked(id, particles, is_held, is_kept, limit, dudless)
       continue
-    } else if not sparks[id].is_empty() {
-      // Only a held spark may take room ahead of held particles.
-      spark = sparks[id].first_where(
-        it => is_held[it] == is_held[id] and has_room(particles[it], alive, limit)
-      ) else continue
-      keep(spark, particles, edit is_kept, edit alive)
     }
 
+    proof sparks_are_alike(partner, sparks, swarm, dudless)
+    prove if partner == id {
+      not needs_a_spark(id, particles, dudless) and not lost_its_parent(particles[id], is_kept)
+    } else {
+      not is_kept[partner]
+        and ((particles[id].parent == partner
+            and is_vital(particles[id], dudless)
+            and particles[partner].parent is none)
+          or (particles[partner].parent == id
+            and is_vital(particles[partner], dudless)
+            and particles[id].parent is none
+            and is_held[partner] == is_held[id]))
+    }
+
+    prove every earlier in 0..turn {
+      place(particles, is_held, ranks, order[earlier]) < place(particles, is_held, ranks, id)
+    }
+
+    prove every earlier in 0..turn { particles[order[earlier]].parent != id }
+    prove every earlier in 0..turn {
+      other = particles[order[earlier]]
+      if other.parent == id or other.parent == partner { is_vital(other, dudless) }
+    }
+
+    prove every later in turn..order.size { is_rival(id, order[later], particles, is_held) }
+    prove every later in turn..order.size { is_rival(partner, order[later], particles, is_held) }
+    spec before = is_kept
+    proof keeping_undoes_nothing(id, particles, is_held, is_kept, limit, dudless)
     keep(id, particles, edit is_kept, edit alive)
+    if partner != id {
+      proof keeping_undoes_nothing(partner, particles, is_held, is_kept, limit, dudless)
+      keep(partner, particles, edit is_kept, edit alive)
+    }
+
+    prove every other in 0..particles.size {
+      is_kept[other] == (before[other] or other == id or other == partner)
+    }
   }
 
+  prove every id in 0..particles.size { has_asked(id, particles, is_held, is_kept, limit, dudless) }
+  proof asking_settles_all(swarm, is_held, is_kept, limit, dudless)
   is_kept
+}
+
+// The rocket or the spark that this particle gets room along with, or itself if it gets room alone.
+// It's none if it gets no room.
+fn partner_for(
+  id: Int,
+  swarm: Swarm,
+  sparks: [List<Int>],
+  is_held: [Bool],
+  is_kept: [Bool],
+  alive: [Int],
+  limit: Int,
+) -> Int? {
+  particles = swarm.particles
+  if particles[id].parent is some(parent) and not is_kept[parent] {
+    // A held rocket that had no room for a held spark may still be kept with another.
+    if sparks[parent].is_empty() { return none }
+    fit = has_room(particles[id], alive, limit) and has_room(particles[parent], alive, limit)
+    return if fit { parent } else { none }
+  }
+
+  if not has_room(particles[id], alive, limit) { return none }
+  if sparks[id].is_empty() { return id }
+
+  // Only a held spark may take room ahead of held particles.
+  sparks[id].first_where(it => is_held[it] == is_held[id] and has_room(particles[it], alive, limit))
 }
 
 fn has_room(particle: Particle, alive: [Int], limit: Int) -> Bool {
@@ -135,6 +260,17 @@ fn has_room(particle: Particle, alive: [Int], limit: Int) -> Bool {
 }
 
 fn keep(id: Int, particles: [Particle], edit is_kept: List<Bool>, edit alive: List<Int>) {
+  proved require is_kept.size == particles.size, 0 <= id < particles.size, not is_kept[id]
+  proved require alive.size == horizon
+    and every frame in 0..horizon { alive[frame] == crowd(particles, is_kept, frame) }
+  claim identical(is_kept, (old is_kept).with_item_at(id, true)) and alive.size == horizon
+  claim every frame in 0..horizon { alive[frame] == crowd(particles, is_kept, frame) }
+  claim every frame: Int {
+    crowd(particles, is_kept, frame)
+      == crowd(particles, old is_kept, frame) + Int(particles[id].is_alive_at(frame))
+  }
+
+  proof keeping_adds_one(id, particles, is_kept)
   is_kept[id] = true
   for frame in particles[id].born..particles[id].dies { alive[frame] += 1 }
 }
@@ -186,19 +322,75 @@ fn ranks_given(swarm: Swarm, is_held: [Bool]) -> List<Int> {
   })
 }
 
-proof fn keeping_adds_one(id: Int, particles: [Particle], is_held: [Bool], is_kept: [Bool]) {
-  require is_held.size == is_kept.size == particles.size, 0 <= id < particles.size, not is_kept[id]
-
-  spec after = is_kept.with_item_at(id, true)
+proof fn keeping_adds_one(id: Int, particles: [Particle], is_kept: [Bool]) {
+  require is_kept.size == particles.size, 0 <= id < particles.size, not is_kept[id]
   claim every frame: Int {
-    crowd(particles, after, frame)
+    crowd(particles, is_kept.with_item_at(id, true), frame)
       == crowd(particles, is_kept, frame) + Int(particles[id].is_alive_at(frame))
   }
+}
 
+// A spark that has asked didn't lose its rocket for want of room, if that rocket has room now.
+proof fn keeping_undoes_nothing(
+  id: Int,
+  particles: [Particle],
+  is_held: [Bool],
+  is_kept: [Bool],
+  limit: Int,
+  dudless: [EmitterId],
+) {
+  require is_held.size == is_kept.size == particles.size, 0 <= id < particles.size
+  require every frame in particles[id].born..particles[id].dies {
+    crowd(particles, is_kept, frame) < limit
+  }
+
+  spec after = is_kept.with_item_at(id, true)
   claim every other in 0..particles.size {
+    if has_asked(other, particles, is_held, is_kept, limit, dudless)
+        and (particles[other].parent != id or is_vital(particles[other], dudless)) {
+      has_asked(other, particles, is_held, after, limit, dudless)
+    }
+  }
+
+  prove every other in 0..particles.size {
     every frame: Int {
-      rivals(other, particles, is_held, after, frame)
-        >= rivals(other, particles, is_held, is_kept, frame)
+      rivals(other, particles, is_held, is_kept, frame)
+        <= rivals(other, particles, is_held, after, frame)
+    }
+  }
+
+  prove every other in 0..particles.size {
+    every frame: Int {
+      rivals(other, particles, is_held, is_kept, frame) <= crowd(particles, is_kept, frame)
+    }
+  }
+}
+
+proof fn asking_settles_all(
+  swarm: Swarm,
+  is_held: [Bool],
+  is_kept: [Bool],
+  limit: Int,
+  dudless: [EmitterId],
+) {
+  spec particles = swarm.particles
+
+  require is_held.size == is_kept.size == particles.size
+  require every id in 0..particles.size {
+    if is_kept[id] { not lost_its_parent(particles[id], is_kept) }
+  }
+
+  require every id in 0..particles.size {
+    has_asked(id, particles, is_held, is_kept, limit, dudless)
+  }
+
+  claim every id in 0..particles.size {
+    is_settled(id, particles, is_held, is_kept, limit, dudless)
+  }
+
+  prove every id in 0..particles.size {
+    if needs_a_spark(id, particles, dudless) {
+      particles[id].generation == 0 and dudless.has(particles[id].emitter)
     }
   }
 }

@@ -151,6 +151,10 @@ pub fn barred_duds(particles: [Particle], is_kept: [Bool], effect: Effect) -> Li
   List.filled_by(particles.size, id => id).filter(id => {
     emitter = effect.emitter(particles[id].emitter) else panic("it has an emitter")
     bursts = not emitter.bursts.is_empty() and particles[id].dies < effect.length()
-    emitter.has_no_duds and particles[id].parent is none and bursts and is_kept[id] and not has_a_spark[id]
+    emitter.has_no_duds
+      and particles[id].parent is none
+      and bursts
+      and is_kept[id]
+      and not has_a_spark[id]
   })
 }

@@ -5,9 +5,9 @@
 // so is what's left. A rocket that mustn't be a dud goes with its last spark, or else both stay.
 import ./budget { crowd_from }
 import ./census { Census }
-import ./duds { vital_sparks }
+import ./duds { has_no_duds, is_vital, sparks_are_alike, vital_sparks }
 import ./effect { Effect, EmitterId, Percent, max_emitters }
-import ./swarm { Particle }
+import ./swarm { Particle, Swarm }
 import ./version { Version }
 
 // What an emitter's minimum asks for on this frame, which is its share rounded up.
@@ -28,16 +28,46 @@ pub spec fn meets_the_minimums(is_kept: [Bool], original: Version, effect: Effec
   }
 }
 
+// Without this spark, its rocket would be left out as a dud.
+pub spec fn is_last_spark(
+  id: Int,
+  particles: [Particle],
+  is_held: [Bool],
+  dudless: [EmitterId],
+) -> Bool {
+  require is_held.size == particles.size, 0 <= id < particles.size
+
+  is_vital(particles[id], dudless) and every other in 0..particles.size {
+    if is_held[other] and particles[other].parent == particles[id].parent { other == id }
+  }
+}
+
+// On some frame of this particle's life, its emitter has just what its minimum asks for.
+pub spec fn has_none_to_spare(
+  particle: Particle,
+  is_held: [Bool],
+  original: Version,
+  effect: Effect,
+) -> Bool {
+  require is_held.size == original.is_kept.size
+
+  any frame in particle.born..min(particle.dies, effect.length()) {
+    crowd_from(particle.emitter, original.swarm.particles, is_held, frame)
+      == need(particle.emitter, original, effect, frame)
+  }
+}
+
 // Without this particle, a held one would have no parent, or its emitter would be short on a frame.
+// That may be for want of the particle itself, or of a rocket that would be left out as a dud.
 pub spec fn is_needed(id: Int, is_held: [Bool], original: Version, effect: Effect) -> Bool {
   require is_held.size == original.is_kept.size, 0 <= id < is_held.size
 
   particles = original.swarm.particles
-  emitter = particles[id].emitter
   any child in 0..particles.size { is_held[child] and particles[child].parent == id }
-    or any frame in particles[id].born..min(particles[id].dies, effect.length()) {
-      crowd_from(emitter, particles, is_held, frame) == need(emitter, original, effect, frame)
-    }
+    or has_none_to_spare(particles[id], is_held, original, effect)
+    or (particles[id].parent is some(rocket)
+      and is_last_spark(id, particles, is_held, effect.dudless())
+      and has_none_to_spare(particles[rocket], is_held, original, effect))
 }
 
 pub fn hold(original: Version, effect: Effect) -> Version {
@@ -45,6 +75,7 @@ pub fn hold(original: Version, effect: Effect) -> Version {
   proved require every particle in original.swarm.particles { particle.born < effect.length() }
   claim identical(result.swarm, original.swarm)
   claim meets_the_minimums(result.is_kept, original, effect)
+  claim has_no_duds(original.swarm.particles, result.is_kept, effect.dudless())
   claim every id, particle in original.swarm.particles {
     if result.is_kept[id] {
       effect.minimum_of(particle.emitter) > 0 and is_needed(id, result.is_kept, original, effect)
@@ -55,7 +86,8 @@ pub fn hold(original: Version, effect: Effect) -> Version {
   var is_held = particles.map(particle => effect.minimum_of(particle.emitter) > 0)
   var spare = spare_counts(original.only(is_held), effect)
   var has_held_child = List.filled(particles.size, false)
-  sparks = vital_sparks(original.swarm, effect.dudless())
+  dudless = effect.dudless()
+  sparks = vital_sparks(original.swarm, dudless)
   order = last_turn_first(particles, is_held)
   for turn, id in order {
     invariant is_held.size == has_held_child.size == particles.size
@@ -72,7 +104,7 @@ pub fn hold(original: Version, effect: Effect) -> Version {
       if is_held[other] { order.has(other) }
     }
 
-    invariant every later in turn..order.size { is_held[order[later]] }
+    invariant has_no_duds(particles, is_held, dudless)
     invariant every other in 0..particles.size {
       if is_held[other] and particles[other].parent is some(parent) { is_held[parent] }
     }
@@ -90,6 +122,11 @@ pub fn hold(original: Version, effect: Effect) -> Version {
           or any frame in particles[other].born..min(particles[other].dies, length) {
             spare[particles[other].emitter][frame] == 0
           }
+          or (particles[other].parent is some(rocket)
+            and is_last_spark(other, particles, is_held, dudless)
+            and any frame in particles[rocket].born..min(particles[rocket].dies, length) {
+              spare[particles[other].emitter][frame] == 0
+            })
       }
     }
 
@@ -101,15 +138,26 @@ pub fn hold(original: Version, effect: Effect) -> Version {
       id
     }
 
+    proof sparks_are_alike(id, sparks, original.swarm, dudless)
+    prove (first != id) == is_last_spark(id, particles, is_held, dudless)
     (start, end) = (particles[first].born, min(particle.dies, length))
     if has_held_child[id] or spare[particle.emitter][start..end].has(0) {
       if particle.parent is some(parent) { has_held_child[parent] = true }
       continue
     }
 
+    prove every other in 0..particles.size {
+      if is_held[other] { particles[other].parent != id }
+    }
+
+    spec was_held = is_held
+    proof letting_go_keeps_families(id, first, original.swarm, is_held, dudless)
     proof letting_go_takes_one(id, particles, is_held)
     is_held[id] = false
+    proof if first != id { letting_go_takes_one(first, particles, is_held) }
     is_held[first] = false
+    prove identical(is_held, was_held.with_item_at(id, false).with_item_at(first, false))
+    prove every earlier in 0..turn { is_held[order[earlier]] == was_held[order[earlier]] }
     spec before = spare
     use_spare(edit spare[particle.emitter], start, end)
     prove identical(spare, before.with_item_at(particle.emitter, spare[particle.emitter]))
@@ -117,8 +165,7 @@ pub fn hold(original: Version, effect: Effect) -> Version {
       every frame in 0..length {
         0
           <= spare[emitter][frame]
-          == before[emitter][frame]
-            - Int(particle.is_alive_at(frame) and particle.emitter == emitter)
+          == before[emitter][frame] - Int(start <= frame < end and particle.emitter == emitter)
       }
     }
   }
@@ -179,6 +226,43 @@ proof fn letting_go_takes_one(id: Int, particles: [Particle], is_held: [Bool]) {
       crowd_from(emitter, particles, is_held.with_item_at(id, false), frame)
         == crowd_from(emitter, particles, is_held, frame)
           - Int(particles[id].is_alive_at(frame) and particles[id].emitter == emitter)
+    }
+  }
+}
+
+// A particle that has no held child can go, and takes its rocket if it's the last spark.
+proof fn letting_go_keeps_families(
+  id: Int,
+  first: Int,
+  swarm: Swarm,
+  is_held: [Bool],
+  dudless: [EmitterId],
+) {
+  spec particles = swarm.particles
+
+  require is_held.size == particles.size, 0 <= id < particles.size, 0 <= first < particles.size
+  require if is_last_spark(id, particles, is_held, dudless) {
+    particles[id].parent == first
+  } else {
+    first == id
+  }
+
+  require has_no_duds(particles, is_held, dudless)
+  require every other in 0..particles.size {
+    if is_held[other] and particles[other].parent is some(parent) {
+      is_held[parent] and parent != id
+    }
+  }
+
+  spec after = is_held.with_item_at(id, false).with_item_at(first, false)
+  claim has_no_duds(particles, after, dudless)
+  claim every other in 0..particles.size {
+    if after[other] and particles[other].parent is some(parent) { after[parent] }
+  }
+
+  claim every other in 0..particles.size {
+    if is_last_spark(other, particles, is_held, dudless) {
+      is_last_spark(other, particles, after, dudless)
     }
   }
 }

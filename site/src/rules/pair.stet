@@ -2,6 +2,7 @@
 // so none can be given another effect's particles, or a version that was thinned to another limit.
 import ./bake { bake }
 import ./budget { crowd, is_settled }
+import ./duds { has_no_duds }
 import ./effect { Effect }
 import ./holding { hold, is_needed, meets_the_minimums }
 import ./recipe { belongs }
@@ -28,8 +29,18 @@ pub type Pair {
   }
 
   claim every id in 0..@lighter.is_kept.size {
-    is_settled(id, @lighter.swarm.particles, @held.is_kept, @lighter.is_kept, @effect.limit)
+    is_settled(
+      id,
+      @lighter.swarm.particles,
+      @held.is_kept,
+      @lighter.is_kept,
+      @effect.limit,
+      @effect.dudless(),
+    )
   }
+
+  claim has_no_duds(@held.swarm.particles, @held.is_kept, @effect.dudless())
+  claim has_no_duds(@lighter.swarm.particles, @lighter.is_kept, @effect.dudless())
 
 pub fn Pair.of(effect: Effect) -> Pair {
   claim identical(result.effect, effect)

@@ -2,7 +2,8 @@
 // for every swarm, limit and frame, and whichever particles are held.
 import ./budget { crowd, crowd_from, rivals }
 import ./census { Census, covers }
-import ./effect { Emitter, EmitterId, Limit }
+import ./duds { needs_a_spark }
+import ./effect { Effect, Emitter, EmitterId, Limit, ids_differ }
 import ./export { Entry, Export }
 import ./flight { Point }
 import ./pair { Pair }
@@ -10,12 +11,22 @@ import ./sprite { pose }
 import ./swarm { Particle }
 import ./version { Version }
 
-pub proof fn never_exceeds_the_limit(held: Version, limit: Limit, dudless: [EmitterId], frame: Int) {
+pub proof fn never_exceeds_the_limit(
+  held: Version,
+  limit: Limit,
+  dudless: [EmitterId],
+  frame: Int,
+) {
   claim held.filled_to(limit, dudless).sprites(frame).size <= limit
 }
 
 // Whatever the lighter version draws, the original draws on the same frame, in the same place.
-pub proof fn survivors_follow_their_paths(held: Version, limit: Limit, dudless: [EmitterId], frame: Int) {
+pub proof fn survivors_follow_their_paths(
+  held: Version,
+  limit: Limit,
+  dudless: [EmitterId],
+  frame: Int,
+) {
   spec original = Version.whole(held.swarm)
   claim every survivor in held.filled_to(limit, dudless).sprites(frame) {
     any sprite in original.sprites(frame) { identical(sprite, survivor) }
@@ -36,38 +47,104 @@ pub proof fn removal_takes_every_descendant(version: Version, removed: Int, id: 
   claim not version.is_kept[id]
 }
 
+spec fn lives_in_quiet(particle: Particle, original: Version, limit: Int) -> Bool {
+  every frame in particle.born..particle.dies {
+    crowd(original.swarm.particles, original.is_kept, frame) <= limit
+  }
+}
+
 // Removing everything would keep the three rules above, so this says that thinning does no needless
-// harm. A particle is kept if its parent is, and the original is within the limit all its life.
-pub proof fn quiet_moments_are_left_alone(held: Version, limit: Limit, dudless: [EmitterId], id: Int) {
+// harm. A particle is kept if its parent is, and the original is within the limit all its life. If
+// it mustn't be a dud, the same has to go for the life of one of its sparks.
+pub proof fn quiet_moments_are_left_alone(
+  held: Version,
+  limit: Limit,
+  dudless: [EmitterId],
+  id: Int,
+) {
   spec swarm = held.swarm
   spec original = Version.whole(swarm)
   spec lighter = held.filled_to(limit, dudless)
 
   require 0 <= id < swarm.particles.size
   require if swarm.particles[id].parent is some(parent) { lighter.is_kept[parent] }
-  require every frame in swarm.particles[id].born..swarm.particles[id].dies {
-    crowd(swarm.particles, original.is_kept, frame) <= limit
+  require lives_in_quiet(swarm.particles[id], original, limit)
+  require if needs_a_spark(id, swarm.particles, dudless) {
+    any spark in 0..swarm.particles.size {
+      swarm.particles[spark].parent == id
+        and lives_in_quiet(swarm.particles[spark], original, limit)
+    }
   }
 
   claim lighter.is_kept[id]
 
-  if not lighter.is_kept[id] {
-    removal_leaves_room(swarm.particles, held.is_kept, lighter.is_kept, original.is_kept, id)
+  removal_leaves_room(swarm.particles, held.is_kept, lighter.is_kept, original.is_kept)
+}
+
+pub proof fn an_effect_that_fits_loses_nothing(pair: Pair, id: Int) {
+  spec particles = pair.original.swarm.particles
+
+  require pair.effect.limit >= Census.of(pair.original, pair.effect.length()).peak()
+  require 0 <= id < particles.size
+  decreases id
+
+  claim pair.lighter.is_kept[id]
+
+  never_over_its_peak(pair.original, pair.effect)
+  if particles[id].parent is some(parent) { an_effect_that_fits_loses_nothing(pair, parent) }
+  removal_leaves_room(particles, pair.held.is_kept, pair.lighter.is_kept, pair.original.is_kept)
+}
+
+// This is in the artist's terms, and doesn't rely on how thinning tells a rocket or its switch.
+pub proof fn every_rocket_that_is_launched_bursts(pair: Pair, emitter: Emitter, id: Int) {
+  spec particles = pair.lighter.swarm.particles
+
+  require any place in 0..pair.effect.emitters.size {
+    identical(pair.effect.emitters[place], emitter)
+  }
+
+  require emitter.has_no_duds and not emitter.bursts.is_empty()
+  require 0 <= id < particles.size and pair.lighter.is_kept[id]
+  require particles[id].emitter == emitter.id and particles[id].parent is none
+  require particles[id].dies < pair.effect.length()
+
+  claim any spark in 0..particles.size {
+    pair.lighter.is_kept[spark] and particles[spark].parent == id
+  }
+
+  ids_differ(pair.effect)
+}
+
+// Nothing else is left out as a dud, or has a spark held for it.
+pub proof fn only_a_switch_makes_a_rocket_need_a_spark(pair: Pair, id: Int) {
+  spec particles = pair.original.swarm.particles
+
+  require 0 <= id < particles.size and needs_a_spark(id, particles, pair.effect.dudless())
+
+  claim particles[id].parent is none and particles[id].dies < pair.effect.length()
+  claim any emitter in pair.effect.emitters {
+    emitter.id == particles[id].emitter and emitter.has_no_duds
   }
 }
 
+// While a removed particle would be alive, nothing has as many rivals as the original has
+// particles.
 proof fn removal_leaves_room(
   particles: [Particle],
   is_held: [Bool],
   some_kept: [Bool],
   all_kept: [Bool],
-  id: Int,
 ) {
   require is_held.size == some_kept.size == all_kept.size == particles.size,
     all_kept.all(is_kept => is_kept)
-  require 0 <= id < particles.size, not some_kept[id]
-  claim every frame in particles[id].born..particles[id].dies {
-    rivals(id, particles, is_held, some_kept, frame) < crowd(particles, all_kept, frame)
+  claim every removed in 0..particles.size {
+    every id in 0..particles.size {
+      every frame in particles[removed].born..particles[removed].dies {
+        if not some_kept[removed] {
+          rivals(id, particles, is_held, some_kept, frame) < crowd(particles, all_kept, frame)
+        }
+      }
+    }
   }
 }
 
@@ -93,14 +170,7 @@ pub proof fn none_is_short_at_the_needed_limit(pair: Pair, emitter: Emitter, fra
 
   particles = pair.held.swarm.particles
   prove pair.effect.minimum_of(emitter.id) == emitter.minimum
-  prove every moment: Int {
-    crowd(particles, pair.held.is_kept, moment) <= pair.effect.limit
-  } by {
-    if moment >= length {
-      nothing_is_born_after(particles, pair.held.is_kept, length - 1, moment)
-    }
-  }
-
+  never_over_its_peak(pair.held, pair.effect)
   prove every id in 0..particles.size {
     if pair.held.is_kept[id] { pair.lighter.is_kept[id] }
   } by {
@@ -129,6 +199,22 @@ proof fn whole_crowd(original: Version, emitter: Int, frame: Int) {
     == original.swarm.particles.count(it => it.emitter == emitter and it.is_alive_at(frame))
 }
 
+proof fn never_over_its_peak(version: Version, effect: Effect) {
+  spec particles = version.swarm.particles
+  spec length = effect.length()
+
+  require effect.limit >= Census.of(version, length).peak()
+  require every particle in particles { particle.born < length }
+
+  claim every frame: Int { crowd(particles, version.is_kept, frame) <= effect.limit }
+
+  prove every frame: Int { crowd(particles, version.is_kept, frame) <= effect.limit } by {
+    if frame >= length {
+      nothing_is_born_after(particles, version.is_kept, length - 1, frame)
+    }
+  }
+}
+
 proof fn nothing_is_born_after(particles: [Particle], is_kept: [Bool], last: Int, later: Int) {
   require is_kept.size == particles.size, last <= later
   require every particle in particles { particle.born <= last }
@@ -148,16 +234,19 @@ proof fn what_fits_is_kept(pair: Pair, id: Int) {
   claim pair.lighter.is_kept[id]
 
   if particles[id].parent is some(parent) { what_fits_is_kept(pair, parent) }
-  if not pair.lighter.is_kept[id] {
-    held_rivals_leave_room(particles, pair.held.is_kept, pair.lighter.is_kept, id)
-  }
+  held_rivals_leave_room(particles, pair.held.is_kept, pair.lighter.is_kept)
 }
 
-proof fn held_rivals_leave_room(particles: [Particle], is_held: [Bool], is_kept: [Bool], id: Int) {
+proof fn held_rivals_leave_room(particles: [Particle], is_held: [Bool], is_kept: [Bool]) {
   require is_held.size == is_kept.size == particles.size
-  require 0 <= id < particles.size, is_held[id], not is_kept[id]
-  claim every frame in particles[id].born..particles[id].dies {
-    rivals(id, particles, is_held, is_kept, frame) < crowd(particles, is_held, frame)
+  claim every removed in 0..particles.size {
+    every id in 0..particles.size {
+      every frame in particles[removed].born..particles[removed].dies {
+        if is_held[removed] and not is_kept[removed] and is_held[id] {
+          rivals(id, particles, is_held, is_kept, frame) < crowd(particles, is_held, frame)
+        }
+      }
+    }
   }
 }
 
