@@ -158,10 +158,11 @@ pub fn thin(swarm: Swarm, is_held: [Bool], limit: Limit, dudless: [EmitterId]) -
   var is_kept = List.filled(particles.size, false)
   var alive = List.filled(horizon, 0)
   for turn, id in order {
-    invariant is_kept.size == particles.size and alive.size == horizon
     invariant every frame in 0..horizon { alive[frame] == crowd(particles, is_kept, frame) }
 
+    // No turn leaves a frame over the limit, or a dud for a later turn to mend.
     invariant every frame: Int { crowd(particles, is_kept, frame) <= limit }
+    invariant has_no_duds(particles, is_kept, dudless)
     invariant every other in 0..particles.size {
       if is_kept[other] { not lost_its_parent(particles[other], is_kept) }
     }
@@ -172,7 +173,6 @@ pub fn thin(swarm: Swarm, is_held: [Bool], limit: Limit, dudless: [EmitterId]) -
       }
     }
 
-    invariant has_no_duds(particles, is_kept, dudless)
     invariant every earlier in 0..turn {
       has_asked(order[earlier], particles, is_held, is_kept, limit, dudless)
     }
@@ -186,6 +186,8 @@ pub fn thin(swarm: Swarm, is_held: [Bool], limit: Limit, dudless: [EmitterId]) -
     }
 
     proof sparks_are_alike(partner, sparks, swarm, dudless)
+
+    // A partner is the other half of a rocket and its spark, and hasn't been kept yet.
     prove if partner == id {
       not needs_a_spark(id, particles, dudless) and not lost_its_parent(particles[id], is_kept)
     } else {
@@ -203,28 +205,14 @@ pub fn thin(swarm: Swarm, is_held: [Bool], limit: Limit, dudless: [EmitterId]) -
       place(particles, is_held, ranks, order[earlier]) < place(particles, is_held, ranks, id)
     }
 
-    prove every earlier in 0..turn { particles[order[earlier]].parent != id }
-    prove every earlier in 0..turn {
-      other = particles[order[earlier]]
-      if other.parent == id or other.parent == partner { is_vital(other, dudless) }
-    }
-
-    prove every later in turn..order.size { is_rival(id, order[later], particles, is_held) }
-    prove every later in turn..order.size { is_rival(partner, order[later], particles, is_held) }
-    spec before = is_kept
     proof keeping_undoes_nothing(id, particles, is_held, is_kept, limit, dudless)
     keep(id, particles, edit is_kept, edit alive)
     if partner != id {
       proof keeping_undoes_nothing(partner, particles, is_held, is_kept, limit, dudless)
       keep(partner, particles, edit is_kept, edit alive)
     }
-
-    prove every other in 0..particles.size {
-      is_kept[other] == (before[other] or other == id or other == partner)
-    }
   }
 
-  prove every id in 0..particles.size { has_asked(id, particles, is_held, is_kept, limit, dudless) }
   proof asking_settles_all(swarm, is_held, is_kept, limit, dudless)
   is_kept
 }
@@ -330,7 +318,7 @@ proof fn keeping_adds_one(id: Int, particles: [Particle], is_kept: [Bool]) {
   }
 }
 
-// A spark that has asked didn't lose its rocket for want of room, if that rocket has room now.
+// Keeping a particle that has room takes away nobody's reason for having been left out.
 proof fn keeping_undoes_nothing(
   id: Int,
   particles: [Particle],
@@ -386,12 +374,6 @@ proof fn asking_settles_all(
 
   claim every id in 0..particles.size {
     is_settled(id, particles, is_held, is_kept, limit, dudless)
-  }
-
-  prove every id in 0..particles.size {
-    if needs_a_spark(id, particles, dudless) {
-      particles[id].generation == 0 and dudless.has(particles[id].emitter)
-    }
   }
 }
 

@@ -88,7 +88,6 @@ pub proof fn sparks_are_alike(id: Int, sparks: [List<Int>], swarm: Swarm, dudles
     sparks[id].is_empty() and is_vital(particles[id], dudless) == not sparks[parent].is_empty()
   }
 
-  if not sparks[id].is_empty() { prove particles[sparks[id][0]].parent == id }
   if particles[id].parent is some(parent) and not sparks[parent].is_empty() {
     prove particles[sparks[parent][0]].parent == parent
   }
