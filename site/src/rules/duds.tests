@@ -190,3 +190,18 @@ test "it's just as if the artist had struck out the first dud until none was lef
 
   expect lighter.is_kept == thinned_without(left_out, particles, effect.limit)
 }
+
+// These sums of the survivors' ids are from the program as it was before there was a switch.
+test "with every switch off, the samples are thinned as before, whether or not minimums fit" {
+  (sample, limit, sum) = each(
+    (Sample.victory, 100, 585_995),
+    (Sample.victory, 500, 2_020_144),
+    (Sample.finale, 100, 796_407),
+    (Sample.finale, 350, 2_523_624),
+    (Sample.sweetheart, 100, 201_489),
+    (Sample.sweetheart, 200, 284_541),
+  )
+
+  is_kept = Pair.of(Effect { ..sample.effect(), limit }).lighter.is_kept
+  expect List.filled_by(is_kept.size, id => id * Int(is_kept[id])).sum() == sum
+}
