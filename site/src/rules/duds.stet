@@ -51,6 +51,7 @@ pub fn vital_sparks(swarm: Swarm, dudless: [EmitterId]) -> List<List<Int>> {
 
   particles = swarm.particles
   var sparks = List.filled(particles.size, List<Int>())
+  if dudless.is_empty() { return sparks }
   for id, particle in particles {
     invariant sparks.size == particles.size
     invariant every rocket in 0..sparks.size {
