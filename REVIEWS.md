@@ -56,3 +56,64 @@ README.md names each of these gaps, and each was tried.
 4. **Is it all right that "the minimums need" can be well over what they need?** For 12 rockets a
    second with 26 sparks each, a fifth of the peak is 64, but a minimum of 20% asks for 107. At a
    limit of 80 the emitter is short, and the page offers to raise the phone's limit.
+
+## 2027-01-09, a second look, of 9e91fc9
+
+The code is the same as above, so that review's bug and questions are still open.
+
+**Tried,** on the built page in Chromium, with emulated touch for the phones and the tablet:
+
+- Scrolling, a double tap and two fingers at 390 wide, and scrolling on a tablet. On those, a phone
+  on its side and a very small window, no number was cut off and the page was never too wide.
+- Changing one setting of each sample, at 23 limits in all, with the minimums at 0. A higher
+  importance never kept fewer, and No duds never cost a rocket that had a spark. A minimum that an
+  emitter already met never made it short, there or when it was alone.
+- Keys in menus, in lists and during a drag, reordering by keyboard, a drag that's let go outside
+  the window, and a typed number that's refused or stopped.
+- A file with a byte order mark and CRLF, which opens, and an exported file, which doesn't. Blocked
+  storage gets a notice.
+- Playing 24,000 particles at once with "Show removed". With no GPU, Pause took about a second.
+
+### Bug: scrolling with a finger changes the settings that it starts on, and saves them
+
+**Input.** Open the page for the first time, on a touch screen of 390 by 800. Put a finger on the
+"Particle limit" slider's track, nine tenths of the way along and clear of its thumb. Swipe straight
+up by 200 pixels, to scroll down to the tracks.
+
+**The right answer** is that the page scrolls and the limit stays 500. At this width the settings
+can only be reached by scrolling, and scrolling isn't an edit.
+
+**What it did.** The page scrolled, and the limit became 750, with no notice. After a reload it's
+still 750, Undo is off, and the exported file has 750 alive at once, for a phone that takes 500.
+
+Each of the other sliders that I tried does it too. On Star blast, swipes changed Size from 17 to
+33, the longest Life from 80 to 194, the top Speed from 640 to 726, and "Keep at least" from 20% to
+83%. On a tablet, Gravity went from 90 to 1,130. It's common: of 60 vertical swipes from random
+points in the middle of the Source, Particle and Bursts tabs, all scrolled, and 32 changed the
+effect. Undo puts a change back, if it's noticed before a reload.
+
+The test "a slider whose touch is interrupted has saved what it shows" is close to this, but its
+finger slides along the track first. Here the finger never moves sideways. No real phone was tried.
+
+### Small bug: Duplicate cuts short a name that isn't in English
+
+**Input.** Name an emitter "Золотые монеты на экране победы", which has 31 characters, and press
+Duplicate.
+
+**The right answer** is that name with " 2" after it, as an English name of that length gets. A name
+can have 40 characters.
+
+**What it did.** The copy is "Золотые монеты на э 2", on the page and in the exported file.
+"勝利画面の金色のコインが降るエフェクト", which has 19, became "勝利画面の金色のコインが 2".
+
+### For the owner to decide
+
+5. **Should passing through a shorter length trim the clips?** In "Level cleared", choose 6 s from
+   the Length list, which keeps the focus. Then press Home, which Help lists as "First frame". The
+   effect becomes 1 second long, and four of its five clips end on frame 60, with no notice. Going
+   back up to 5 s leaves them there, and only Undo mends it. Left, for "Previous frame", shortens
+   it too.
+6. **Is it all right that one equal keeps half the other's share?** README.md names this gap. Two
+   plain streams of importance 3 run for all 5 seconds, at a limit of 60. One of 600 a second that
+   live 10 frames keeps 33%, and one of 60 a second that live 240 keeps 17%. The panel just says
+   "Equals share."
