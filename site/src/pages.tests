@@ -91,3 +91,13 @@ pub fn place_in(tab: BrowserTab, area: Str, target: Str, across: Int, up: Int) -
   y = 1.0 - (inner.y + inner.height / 2.0 - outer.y) / outer.height
   ((x * F64(across)).round(), (y * F64(up)).round())
 }
+
+// Opens the page for the first time, on a phone's touch screen, and pauses it.
+pub fn open_on_a_phone() -> BrowserTab {
+  tab = open_blank_tab()
+  tab.add_touch_screen()
+  tab.resize(390, 800)
+  tab.visit("/")
+  tab.click("Busiest frame")
+  tab
+}
