@@ -1,5 +1,5 @@
 // Scrolling the page never changes the effect.
-import test_tabs { BrowserTab, css }
+import test_tabs { BoundingBox, BrowserTab, css }
 import ./pages { enter, open_on_a_phone, saved_effect }
 
 with test_tabs
@@ -8,34 +8,44 @@ const limit = "Particle limit slider"
 
 fn page_top(tab: BrowserTab) -> F64 { tab.bounding_box(css("main")).y }
 
-// Scrolls a control clear of the phones, and puts a finger this far along it. Returns
-// the finger's place in the window.
-fn touch(tab: BrowserTab, control: Str, along: F64) -> (F64, F64) {
-  tab.scroll_by(css(".stage"), 0.0, tab.bounding_box(control).y - 500.0)
-  box = tab.bounding_box(control)
-  tab.finger_down(control, box.width * along, box.height / 2.0)
-  (box.x + box.width * along, box.y + box.height / 2.0)
-}
-
-// The phones stay in sight, so this doesn't have to scroll to reach them.
-fn move_finger(tab: BrowserTab, x: F64, y: F64) {
-  stage = tab.bounding_box(css(".stage"))
-  tab.finger_move(css(".stage"), x - stage.x, y - stage.y)
-}
-
-// Returns whether the page scrolled.
-fn swipe(tab: BrowserTab, control: Str, along: F64, right: F64, down: F64) -> Bool {
-  (x, y) = touch(tab, control, along)
+// Scrolls a control clear of the phones, and returns the point in the window that's this far along.
+fn reach(tab: BrowserTab, control: BoundingBox, along: F64) -> (F64, F64) {
   before = page_top(tab)
-  move_finger(tab, x + right, y + down)
+  tab.scroll_by(css(".stage"), 0.0, control.y - 500.0)
+  (control.x + control.width * along, control.y + control.height / 2.0 + page_top(tab) - before)
+}
+
+fn touch(tab: BrowserTab, x: F64, y: F64, finger: Int = 1) {
+  top = page_top(tab)
+  tab.finger_down(css("main"), x, y - top, finger: finger)
+}
+
+fn move_finger(tab: BrowserTab, x: F64, y: F64, finger: Int = 1) {
+  tab.finger_move(css("main"), x, y - page_top(tab), finger: finger)
+}
+
+// The path's points are toward the middle of the screen, and down. Returns whether the page
+// scrolled.
+fn swipe(tab: BrowserTab, control: BoundingBox, along: F64, path: [(F64, F64)]) -> Bool {
+  (x, y) = reach(tab, control, along)
+  touch(tab, x, y)
+  before = page_top(tab)
+  for (inward, down) in path {
+    move_finger(tab, if x < 195.0 { x + inward } else { x - inward }, y + down)
+  }
+
   tab.finger_up()
   page_top(tab) != before
+}
+
+fn swipe_up(tab: BrowserTab, control: Str, along: F64) -> Bool {
+  swipe(tab, tab.bounding_box(control), along, [(0.0, -200.0)])
 }
 
 test "a swipe up from the limit's slider scrolls, and leaves the limit, Undo and Redo alone" {
   set_time_limit(120s)
   tab = open_on_a_phone()
-  expect swipe(tab, limit, 0.9, 0.0, -200.0)
+  expect swipe_up(tab, limit, 0.9)
   expect tab.value("Particle limit") == "500" and tab.is_disabled("Undo")
   tab.reload()
   tab.click("Pause")
@@ -43,11 +53,11 @@ test "a swipe up from the limit's slider scrolls, and leaves the limit, Undo and
 
   // This is beyond the slider's end.
   enter(tab, "Particle limit", "5000")
-  expect swipe(tab, limit, 0.9, 0.0, -200.0)
+  expect swipe_up(tab, limit, 0.9)
   expect tab.value("Particle limit") == "5000" and saved_effect(tab).limit == 5000
 
   tab.click("Undo")
-  expect swipe(tab, limit, 0.9, 0.0, -200.0)
+  expect swipe_up(tab, limit, 0.9)
   expect tab.value("Particle limit") == "500" and tab.is_disabled("Undo")
   tab.click("Redo")
   expect tab.value("Particle limit") == "5000"
@@ -66,13 +76,64 @@ test "swipes from Star blast's sliders leave them alone, and a tap sets one in o
     // This is on the thumb, though not at its middle.
     ("Keep at least slider", 0.25, "20"),
   ] {
-    expect swipe(tab, slider, along, 0.0, -200.0)
+    expect swipe_up(tab, slider, along)
     expect tab.value(slider) == setting and tab.is_disabled("Undo")
   }
 
-  _ = touch(tab, "Size slider", 0.8)
+  (x, y) = reach(tab, tab.bounding_box("Size slider"), 0.8)
+  touch(tab, x, y)
   tab.finger_up()
   expect tab.value("Size") == "33" and saved_effect(tab).emitters[0].spray.size == 33
   tab.click("Undo")
   expect tab.value("Size") == "17" and tab.is_disabled("Undo")
+}
+
+// Each of these is mostly up or down when it starts, or just as far sideways.
+const scrolls: List<List<(F64, F64)>> = [
+  [(0.0, -60.0)],
+  [(40.0, 60.0)],
+  [(40.0, -40.0)],
+  [(8.0, 0.0), (8.0, 60.0)],
+  [(0.0, -30.0), (80.0, -40.0)],
+]
+
+// Any edit, even one that isn't finished, turns Undo on.
+test "no touch that scrolls makes an edit, from any control in any tab" {
+  set_time_limit(240s)
+  tab = open_on_a_phone()
+  tab.click("Select Fireworks")
+  tab.click(each("Timing", "Source", "Particle", "Bursts"))
+  controls = css("[type=range], [type=checkbox], .key input, select")
+  var scrolled = 0
+  for place in 0..tab.bounding_boxes(controls).size {
+    along = [0.9, 0.3, 0.6][place % 3]
+    for path in [scrolls[place % 5], scrolls[(place + 2) % 5]] {
+      scrolled += Int(swipe(tab, tab.bounding_boxes(controls)[place], along, path))
+      expect tab.is_disabled("Undo")
+    }
+  }
+
+  expect scrolled >= tab.bounding_boxes(controls).size and tab.stored(:unsent, "effect") is none
+}
+
+test "a finger that lands on a slider while another is scrolling makes no edit" {
+  tab = open_on_a_phone()
+  (x, y) = reach(tab, tab.bounding_box("Keep at least slider"), 0.8)
+  touch(tab, 8.0, y)
+  move_finger(tab, 8.0, y + 60.0)
+  touch(tab, x, tab.bounding_box("Keep at least slider").y + 12.0, finger: 2)
+  tab.finger_up(finger: 2)
+  tab.finger_up()
+  expect tab.value("Keep at least") == "20" and tab.is_disabled("Undo")
+}
+
+test "turning the wheel over a control that has the focus makes no edit" {
+  tab = open_on_a_phone()
+  for control in ["Length", "Particle limit", limit, "Keep at least"] {
+    tab.focus(control)
+    before = page_top(tab)
+    tab.scroll_by(control, 0.0, 20.0)
+    tab.press("tab")
+    expect page_top(tab) != before and tab.is_disabled("Undo")
+  }
 }
