@@ -5,6 +5,7 @@ import widgets/tooltips
 import ./state/commands
 import ./state/editor
 import ./state/files
+import ./state/touch  // This is imported for its task.
 import ./views/inspector { Inspector }
 import ./views/limit { LimitControl }
 import ./views/stage { Stage }

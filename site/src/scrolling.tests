@@ -1,6 +1,7 @@
 // Scrolling the page never changes the effect.
-import test_tabs { BoundingBox, BrowserTab, css }
+import test_tabs { BoundingBox, BrowserTab, css, wait }
 import ./pages { enter, open_on_a_phone, saved_effect }
+import ./rules/samples { Sample }
 
 with test_tabs
 
@@ -24,14 +25,15 @@ fn move_finger(tab: BrowserTab, x: F64, y: F64, finger: Int = 1) {
   tab.finger_move(css("main"), x, y - page_top(tab), finger: finger)
 }
 
-// The path's points are toward the middle of the screen, and down. Returns whether the page
-// scrolled.
+// The path's points are toward the middle of the screen, and down if there's room. Returns whether
+// the page scrolled.
 fn swipe(tab: BrowserTab, control: BoundingBox, along: F64, path: [(F64, F64)]) -> Bool {
   (x, y) = reach(tab, control, along)
   touch(tab, x, y)
   before = page_top(tab)
   for (inward, down) in path {
-    move_finger(tab, if x < 195.0 { x + inward } else { x - inward }, y + down)
+    across = if x < 195.0 { x + inward } else { x - inward }
+    move_finger(tab, across, if y + down < 800.0 { y + down } else { y - down })
   }
 
   tab.finger_up()
@@ -91,9 +93,9 @@ test "swipes from Star blast's sliders leave them alone, and a tap sets one in o
 // Each of these is mostly up or down when it starts, or just as far sideways.
 const scrolls: List<List<(F64, F64)>> = [
   [(0.0, -60.0)],
-  [(40.0, 60.0)],
+  [(25.0, 40.0)],
   [(40.0, -40.0)],
-  [(8.0, 0.0), (8.0, 60.0)],
+  [(8.0, 0.0), (8.0, 40.0)],
   [(0.0, -30.0), (80.0, -40.0)],
 ]
 
@@ -136,4 +138,39 @@ test "turning the wheel over a control that has the focus makes no edit" {
     tab.press("tab")
     expect page_top(tab) != before and tab.is_disabled("Undo")
   }
+}
+
+test "a tap or a slide sets any kind of slider in one step, even just after a scroll" {
+  set_time_limit(120s)
+  tab = open_on_a_phone()
+  tab.click("Particle")
+  slider = each(limit, "Size slider", "Least life", "Most speed")
+  before = tab.value(slider)
+  expect swipe(tab, tab.bounding_box(slider), 0.8, [
+    (0.0, if slider == limit { -60.0 } else { 60.0 }),
+  ])
+
+  // The last of these starts sideways, and so stays a slide wherever it goes next.
+  paths: List<List<(F64, F64)>> = [[], [(3.0, 3.0)], [(30.0, -20.0)], [(24.0, 0.0), (24.0, -90.0)]]
+  for path in paths {
+    expect not swipe(tab, tab.bounding_box(slider), 0.8, path)
+    expect tab.value(slider) != before and saved_effect(tab) != Sample.victory.effect()
+    tab.press("ctrl+z")
+    expect tab.value(slider) == before and tab.is_disabled("Undo")
+  }
+}
+
+test "a finger that rests on a slider sets it when it's lifted, and not if it's interrupted" {
+  tab = open_on_a_phone()
+  (x, y) = reach(tab, tab.bounding_box(limit), 0.9)
+  touch(tab, x, y)
+  expect tab.value(limit) == "500" and tab.value("Particle limit") == "500"
+  tab.cancel_touch()
+  tab.press_in(limit, "right")
+  expect saved_effect(tab).limit == 501
+
+  touch(tab, x, y)
+  wait(2s)
+  tab.finger_up()
+  expect saved_effect(tab).limit == 750
 }
