@@ -3,7 +3,7 @@ import json
 import test_tabs { BrowserTab, css, open_tab, role, wait }
 import ./pages { Way, alive, enter, open_by, open_effect, saved_effect }
 import ./rules/export { Export }
-import ./rules/helpers { rocket_and_coins }
+import ./rules/helpers { rocket_and_coins, rocket_coins_and_dust }
 
 with test_tabs
 
@@ -119,4 +119,12 @@ test "Export counts a dud as crowded out and its burst as lost with it, and does
   particles = json.decode<Export>(tab.downloads()[0].body).particles
   expect particles.size == 20 + rockets and particles.count(it => it.emitter == "Coins") == 20
   expect not tab.downloads()[0].text().contains("duds")
+}
+
+test "Export keeps a held rocket whose other sparks have room, with the switch on or off" {
+  tab = open_effect(rocket_coins_and_dust(each(false, true)))
+  expect tab.is_visible("Minimums need 21")
+  tab.click("Export")
+  expect tab.texts(css("dialog td")).chunks(7).map(row => "{row[0]} {row[4]}")
+    == ["Coins 20", "Rocket 11", "Dust 19"]
 }

@@ -3,6 +3,7 @@ import ./census { Census, Tally }
 import ./clip { Clip }
 import ./effect { Effect, Emitter, Limit, Seed }
 import ./helpers { Display, barred_duds, displayed, plain_burst, plain_emitter, rocket_and_coins }
+import ./helpers { rocket_coins_and_dust }
 import ./pair { Pair }
 import ./samples { Sample }
 import ./spray { Lives }
@@ -111,6 +112,43 @@ fn is_any_short(pair: Pair) -> Bool {
   length = pair.effect.length()
   (all, left) = (Census.of(pair.original, length), Census.of(pair.lighter, length))
   pair.effect.emitters.any(emitter => not left.short_spans(all, emitter).is_empty())
+}
+
+// How many particles each emitter keeps in all.
+fn totals(effect: Effect) -> List<Int> {
+  lighter = Pair.of(effect).lighter
+  effect.emitters.map(it => Int(Tally.of(lighter, emitter: it.id).kept))
+}
+
+test "a held rocket stays with its other sparks, when its held ones have no room" {
+  var effect = rocket_coins_and_dust(each(false, true))
+  expect Census.of(Pair.of(effect).held, 300).peak() == 21
+  expect totals(effect) == [11, 20, 19]
+  effect.emitters[2].importance = 4
+  effect.emitters[2].minimum = 0
+  expect totals(effect) == [11, 20, 19]
+}
+
+test "just one spark stands in, ahead of less important held particles" {
+  var effect = rocket_coins_and_dust(true)
+  effect.emitters[2].clip = Clip.steady(30, 31, 1200)
+  expect totals(effect) == [2, 20, 19]
+}
+
+test "a held rocket still goes if there's no room for its climb, or for any spark" {
+  var effect = rocket_coins_and_dust(true)
+  if each(true, false) {
+    effect.emitters[2].importance = 5
+  } else {
+    effect.emitters[0].bursts[0].spray.life.low = 40
+  }
+
+  expect totals(effect) == [0, 20, 20]
+}
+
+test "no spark has to stand in at the limit that the minimums need" {
+  effect = Effect { ..rocket_coins_and_dust(true), limit: 21 }
+  expect totals(effect) == [12, 20, 20] and not is_any_short(Pair.of(effect))
 }
 
 test "“Fireworks finale” loses its three duds, one of them held, and nothing is short" {

@@ -77,6 +77,18 @@ pub fn rocket_and_coins(has_no_duds: Bool) -> Effect {
   Effect { ..effect_of(emitters), seconds: 5, limit: 20 }
 }
 
+// The rocket's minimum holds its longest-lived spark, which meets the coins on frame 60. The dust
+// would use up the limit while the rocket climbs.
+pub fn rocket_coins_and_dust(has_no_duds: Bool) -> Effect {
+  var effect = rocket_and_coins(has_no_duds)
+  effect.emitters[0].bursts[0].spray.life = Lives { low: 10, high: 50 }
+  effect.emitters[1].clip = Clip.steady(60, 61, 1200)
+  dust = plain_emitter(2, end: 1, rate: 1200, importance: 1)
+  effect.emitters.push(Emitter { ..dust, name: "Dust" })
+  for id, minimum in [5, 100, 100] { effect.emitters[id].minimum = minimum }
+  effect
+}
+
 // Generated effects are built from these, which keeps them small and crowded.
 pub type Few = Int where 1 <= it <= 6
 
