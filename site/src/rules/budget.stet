@@ -26,28 +26,33 @@ pub spec fn lost_its_parent(particle: Particle, is_kept: [Bool]) -> Bool {
   particle.parent is some(parent) and parent < is_kept.size and not is_kept[parent]
 }
 
-// Whether the first of these particles may take room that the second needs.
-pub spec fn is_rival(other: Int, id: Int, particles: [Particle], is_held: [Bool]) -> Bool {
-  require is_held.size == particles.size, 0 <= other < particles.size, 0 <= id < particles.size
+// Whether the first of these particles may take room that the second needs. The favored ones are
+// those that are held, or that stand in for a held spark.
+pub spec fn is_rival(other: Int, id: Int, particles: [Particle], is_favored: [Bool]) -> Bool {
+  require is_favored.size == particles.size, 0 <= other < particles.size, 0 <= id < particles.size
 
   is_as_important = particles[other].importance >= particles[id].importance
-  if is_held[id] { is_held[other] and is_as_important } else { is_held[other] or is_as_important }
+  if is_favored[id] {
+    is_favored[other] and is_as_important
+  } else {
+    is_favored[other] or is_as_important
+  }
 }
 
 // How many of a particle's rivals are kept, and alive at this frame.
 pub spec fn rivals(
   id: Int,
   particles: [Particle],
-  is_held: [Bool],
+  is_favored: [Bool],
   is_kept: [Bool],
   frame: Int,
 ) -> Int {
-  require is_held.size == is_kept.size == particles.size, 0 <= id < particles.size
+  require is_favored.size == is_kept.size == particles.size, 0 <= id < particles.size
 
   range_list(0, particles.size).count(other => {
     is_kept[other]
       and particles[other].is_alive_at(frame)
-      and is_rival(other, id, particles, is_held)
+      and is_rival(other, id, particles, is_favored)
   })
 }
 
@@ -56,29 +61,30 @@ pub spec fn is_crowded_out(
   id: Int,
   during: Particle,
   particles: [Particle],
-  is_held: [Bool],
+  is_favored: [Bool],
   is_kept: [Bool],
   limit: Int,
 ) -> Bool {
-  require is_held.size == is_kept.size == particles.size, 0 <= id < particles.size
+  require is_favored.size == is_kept.size == particles.size, 0 <= id < particles.size
 
-  any frame in during.born..during.dies { rivals(id, particles, is_held, is_kept, frame) >= limit }
+  any frame in during.born..during.dies {
+    rivals(id, particles, is_favored, is_kept, frame) >= limit
+  }
 }
 
-// Each of the rocket's sparks has no room for itself, or none for the rocket.
+// The rocket's own rivals leave no room for any of its sparks, whether or not those are held.
 pub spec fn has_no_room_to_burst(
   id: Int,
   particles: [Particle],
-  is_held: [Bool],
+  is_favored: [Bool],
   is_kept: [Bool],
   limit: Int,
 ) -> Bool {
-  require is_held.size == is_kept.size == particles.size, 0 <= id < particles.size
+  require is_favored.size == is_kept.size == particles.size, 0 <= id < particles.size
 
   every spark in 0..particles.size {
     if particles[spark].parent == id {
-      is_crowded_out(spark, particles[spark], particles, is_held, is_kept, limit)
-        or is_crowded_out(spark, particles[id], particles, is_held, is_kept, limit)
+      is_crowded_out(id, particles[spark], particles, is_favored, is_kept, limit)
     }
   }
 }
@@ -87,18 +93,95 @@ pub spec fn has_no_room_to_burst(
 pub spec fn is_settled(
   id: Int,
   particles: [Particle],
+  is_favored: [Bool],
+  is_kept: [Bool],
+  limit: Int,
+  dudless: [EmitterId],
+) -> Bool {
+  require is_favored.size == is_kept.size == particles.size, 0 <= id < particles.size
+
+  is_kept[id]
+    or lost_its_parent(particles[id], is_kept)
+    or is_crowded_out(id, particles[id], particles, is_favored, is_kept, limit)
+    or (needs_a_spark(id, particles, dudless)
+      and has_no_room_to_burst(id, particles, is_favored, is_kept, limit))
+}
+
+// A stand-in is a kept spark of a held rocket that mustn't be a dud. Every other favored spark of
+// that rocket is a held one that's left out, and that would have had no room without it either.
+spec fn stands_in(
+  id: Int,
+  particles: [Particle],
+  is_held: [Bool],
+  is_favored: [Bool],
+  is_kept: [Bool],
+  limit: Int,
+  dudless: [EmitterId],
+) -> Bool {
+  require is_held.size == is_favored.size == is_kept.size == particles.size,
+    0 <= id < particles.size
+
+  is_kept[id]
+    and is_vital(particles[id], dudless)
+    and particles[id].parent is some(rocket)
+    and rocket < is_held.size
+    and is_held[rocket]
+    and every other in 0..particles.size {
+      if other != id and is_favored[other] and particles[other].parent == rocket {
+        is_held[other]
+          and not is_kept[other]
+          and any frame in particles[id].dies..particles[other].dies {
+            rivals(other, particles, is_favored, is_kept, frame) >= limit
+          }
+      }
+    }
+}
+
+spec fn favors_only_stand_ins(
+  particles: [Particle],
+  is_held: [Bool],
+  is_favored: [Bool],
+  is_kept: [Bool],
+  limit: Int,
+  dudless: [EmitterId],
+) -> Bool {
+  is_held.size == is_favored.size == is_kept.size == particles.size
+    and every id in 0..particles.size {
+      if is_held[id] {
+        is_favored[id]
+      } else {
+        not is_favored[id] or stands_in(id, particles, is_held, is_favored, is_kept, limit, dudless)
+      }
+    }
+}
+
+// Whatever is left out has a reason, given which sparks stood in.
+pub spec fn is_all_settled(
+  particles: [Particle],
   is_held: [Bool],
   is_kept: [Bool],
   limit: Int,
   dudless: [EmitterId],
 ) -> Bool {
-  require is_held.size == is_kept.size == particles.size, 0 <= id < particles.size
+  any is_favored: List<Bool> {
+    favors_only_stand_ins(particles, is_held, is_favored, is_kept, limit, dudless)
+      and every id in 0..particles.size {
+        is_settled(id, particles, is_favored, is_kept, limit, dudless)
+      }
+  }
+}
 
-  is_kept[id]
-    or lost_its_parent(particles[id], is_kept)
-    or is_crowded_out(id, particles[id], particles, is_held, is_kept, limit)
-    or (needs_a_spark(id, particles, dudless)
-      and has_no_room_to_burst(id, particles, is_held, is_kept, limit))
+// The held particles need no more than the limit, and none of them is a dud.
+pub spec fn all_fit(
+  particles: [Particle],
+  is_held: [Bool],
+  limit: Int,
+  dudless: [EmitterId],
+) -> Bool {
+  require is_held.size == particles.size
+
+  has_no_duds(particles, is_held, dudless)
+    and every frame: Int { crowd(particles, is_held, frame) <= limit }
 }
 
 // What's known once a particle has had its turn. A rocket that needs a spark isn't settled until
@@ -139,11 +222,13 @@ pub fn thin(swarm: Swarm, is_held: [Bool], limit: Limit, dudless: [EmitterId]) -
     if lost_its_parent(particle, result) { not result[id] }
   }
 
-  claim every id in 0..result.size {
-    is_settled(id, swarm.particles, is_held, result, limit, dudless)
-  }
-
+  claim is_all_settled(swarm.particles, is_held, result, limit, dudless)
   claim has_no_duds(swarm.particles, result, dudless)
+  claim if all_fit(swarm.particles, is_held, limit, dudless) {
+    every id in 0..result.size {
+      if is_held[id] { result[id] }
+    }
+  }
 
   particles = swarm.particles
   ranks = ranks_given(swarm, is_held)

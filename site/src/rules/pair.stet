@@ -1,7 +1,7 @@
 // An effect with both of its versions. The page's phones and its export all come from one of these,
 // so none can be given another effect's particles, or a version that was thinned to another limit.
 import ./bake { bake }
-import ./budget { crowd, is_settled }
+import ./budget { all_fit, crowd, is_all_settled }
 import ./duds { has_no_duds }
 import ./effect { Effect }
 import ./holding { hold, is_needed, meets_the_minimums }
@@ -28,15 +28,18 @@ pub type Pair {
     crowd(@lighter.swarm.particles, @lighter.is_kept, frame) <= @effect.limit
   }
 
-  claim every id in 0..@lighter.is_kept.size {
-    is_settled(
-      id,
-      @lighter.swarm.particles,
-      @held.is_kept,
-      @lighter.is_kept,
-      @effect.limit,
-      @effect.dudless(),
-    )
+  claim is_all_settled(
+    @lighter.swarm.particles,
+    @held.is_kept,
+    @lighter.is_kept,
+    @effect.limit,
+    @effect.dudless(),
+  )
+
+  claim if all_fit(@held.swarm.particles, @held.is_kept, @effect.limit, @effect.dudless()) {
+    every id in 0..@held.is_kept.size {
+      if @held.is_kept[id] { @lighter.is_kept[id] }
+    }
   }
 
   claim has_no_duds(@held.swarm.particles, @held.is_kept, @effect.dudless())

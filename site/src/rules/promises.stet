@@ -78,7 +78,7 @@ pub proof fn quiet_moments_are_left_alone(
 
   claim lighter.is_kept[id]
 
-  removal_leaves_room(swarm.particles, held.is_kept, lighter.is_kept, original.is_kept)
+  removal_leaves_room(swarm.particles, lighter.is_kept, original.is_kept)
 }
 
 pub proof fn an_effect_that_fits_loses_nothing(pair: Pair, id: Int) {
@@ -92,7 +92,7 @@ pub proof fn an_effect_that_fits_loses_nothing(pair: Pair, id: Int) {
 
   never_over_its_peak(pair.original, pair.effect)
   if particles[id].parent is some(parent) { an_effect_that_fits_loses_nothing(pair, parent) }
-  removal_leaves_room(particles, pair.held.is_kept, pair.lighter.is_kept, pair.original.is_kept)
+  removal_leaves_room(particles, pair.lighter.is_kept, pair.original.is_kept)
 }
 
 // This is in the artist's terms, and doesn't rely on how thinning tells a rocket or its switch.
@@ -129,19 +129,15 @@ pub proof fn only_a_switch_makes_a_rocket_need_a_spark(pair: Pair, id: Int) {
 
 // While a removed particle would be alive, nothing has as many rivals as the original has
 // particles.
-proof fn removal_leaves_room(
-  particles: [Particle],
-  is_held: [Bool],
-  some_kept: [Bool],
-  all_kept: [Bool],
-) {
-  require is_held.size == some_kept.size == all_kept.size == particles.size,
-    all_kept.all(is_kept => is_kept)
-  claim every removed in 0..particles.size {
-    every id in 0..particles.size {
-      every frame in particles[removed].born..particles[removed].dies {
-        if not some_kept[removed] {
-          rivals(id, particles, is_held, some_kept, frame) < crowd(particles, all_kept, frame)
+proof fn removal_leaves_room(particles: [Particle], some_kept: [Bool], all_kept: [Bool]) {
+  require some_kept.size == all_kept.size == particles.size, all_kept.all(is_kept => is_kept)
+  claim every is_favored: List<Bool> {
+    every removed in 0..particles.size {
+      every id in 0..particles.size {
+        every frame in particles[removed].born..particles[removed].dies {
+          if is_favored.size == particles.size and not some_kept[removed] {
+            rivals(id, particles, is_favored, some_kept, frame) < crowd(particles, all_kept, frame)
+          }
         }
       }
     }
@@ -173,8 +169,6 @@ pub proof fn none_is_short_at_the_needed_limit(pair: Pair, emitter: Emitter, fra
   never_over_its_peak(pair.held, pair.effect)
   prove every id in 0..particles.size {
     if pair.held.is_kept[id] { pair.lighter.is_kept[id] }
-  } by {
-    if pair.held.is_kept[id] { what_fits_is_kept(pair, id) }
   }
 
   prove crowd_from(emitter.id, particles, pair.lighter.is_kept, frame)
@@ -219,35 +213,6 @@ proof fn nothing_is_born_after(particles: [Particle], is_kept: [Bool], last: Int
   require is_kept.size == particles.size, last <= later
   require every particle in particles { particle.born <= last }
   claim crowd(particles, is_kept, later) <= crowd(particles, is_kept, last)
-}
-
-proof fn what_fits_is_kept(pair: Pair, id: Int) {
-  spec particles = pair.held.swarm.particles
-
-  require 0 <= id < particles.size and pair.held.is_kept[id]
-  require every frame: Int {
-    crowd(particles, pair.held.is_kept, frame) <= pair.effect.limit
-  }
-
-  decreases id
-
-  claim pair.lighter.is_kept[id]
-
-  if particles[id].parent is some(parent) { what_fits_is_kept(pair, parent) }
-  held_rivals_leave_room(particles, pair.held.is_kept, pair.lighter.is_kept)
-}
-
-proof fn held_rivals_leave_room(particles: [Particle], is_held: [Bool], is_kept: [Bool]) {
-  require is_held.size == is_kept.size == particles.size
-  claim every removed in 0..particles.size {
-    every id in 0..particles.size {
-      every frame in particles[removed].born..particles[removed].dies {
-        if is_held[removed] and not is_kept[removed] and is_held[id] {
-          rivals(id, particles, is_held, is_kept, frame) < crowd(particles, is_held, frame)
-        }
-      }
-    }
-  }
 }
 
 // Where a game puts a particle, by the formula in README.md. This shares no code with the editor.

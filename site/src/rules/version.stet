@@ -1,6 +1,6 @@
 // A version is a swarm, and a choice of which of its particles to show. The original and the
 // lighter version share one swarm, which can't be changed, so thinning has no way to alter a path.
-import ./budget { crowd, is_settled, lost_its_parent }
+import ./budget { all_fit, crowd, is_all_settled, lost_its_parent }
 import ./duds { has_no_duds }
 import ./effect { EmitterId, Limit }
 import ./sprite { Sprite, pose }
@@ -34,12 +34,13 @@ pub fn Version.only(self, take is_kept: List<Bool>) -> Version {
 pub fn Version.filled_to(self, limit: Limit, dudless: [EmitterId]) -> Version {
   claim identical(result.swarm, @swarm)
   claim every frame: Int { crowd(@swarm.particles, result.is_kept, frame) <= limit }
-
-  claim every id in 0..@is_kept.size {
-    is_settled(id, @swarm.particles, @is_kept, result.is_kept, limit, dudless)
-  }
-
+  claim is_all_settled(@swarm.particles, @is_kept, result.is_kept, limit, dudless)
   claim has_no_duds(@swarm.particles, result.is_kept, dudless)
+  claim if all_fit(@swarm.particles, @is_kept, limit, dudless) {
+    every id in 0..@is_kept.size {
+      if @is_kept[id] { result.is_kept[id] }
+    }
+  }
 
   Version { swarm: @swarm, is_kept: budget.thin(@swarm, @is_kept, limit, dudless) }
 }
