@@ -1,6 +1,7 @@
 // Thinning decides which particles fit a limit. They ask for room in turn, the held ones and
 // then the rest, each from the most important. A particle gets room if its parent did and there's
-// space on every frame of its life. A rocket that mustn't be a dud only gets room with a spark.
+// space on every frame of its life. A rocket that mustn't be a dud only gets room with a spark,
+// which has the rocket's own right to it.
 import ./duds { has_no_duds, is_vital, needs_a_spark, sparks_are_alike, vital_sparks }
 import ./effect { EmitterId, Limit, max_emitters }
 import ./swarm { Particle, Swarm, horizon }
@@ -184,28 +185,6 @@ pub spec fn all_fit(
     and every frame: Int { crowd(particles, is_held, frame) <= limit }
 }
 
-// What's known once a particle has had its turn. A rocket that needs a spark isn't settled until
-// they've all had theirs.
-spec fn has_asked(
-  id: Int,
-  particles: [Particle],
-  is_held: [Bool],
-  is_kept: [Bool],
-  limit: Int,
-  dudless: [EmitterId],
-) -> Bool {
-  require is_held.size == is_kept.size == particles.size, 0 <= id < particles.size
-
-  is_kept[id]
-    or is_crowded_out(id, particles[id], particles, is_held, is_kept, limit)
-    or needs_a_spark(id, particles, dudless)
-    or (particles[id].parent is some(parent)
-      and parent < is_kept.size
-      and not is_kept[parent]
-      and (not is_vital(particles[id], dudless)
-        or is_crowded_out(id, particles[parent], particles, is_held, is_kept, limit)))
-}
-
 // Says whether each of the swarm's particles is kept.
 pub fn thin(swarm: Swarm, is_held: [Bool], limit: Limit, dudless: [EmitterId]) -> List<Bool> {
   proved require is_held.size == swarm.particles.size
@@ -242,6 +221,8 @@ pub fn thin(swarm: Swarm, is_held: [Bool], limit: Limit, dudless: [EmitterId]) -
   sparks = vital_sparks(swarm, dudless)
   var is_kept = List.filled(particles.size, false)
   var alive = List.filled(horizon, 0)
+  spec var is_favored = is_held
+  spec fits = all_fit(particles, is_held, limit, dudless)
   for turn, id in order {
     invariant every frame in 0..horizon { alive[frame] == crowd(particles, is_kept, frame) }
 
@@ -252,58 +233,89 @@ pub fn thin(swarm: Swarm, is_held: [Bool], limit: Limit, dudless: [EmitterId]) -
       if is_kept[other] { not lost_its_parent(particles[other], is_kept) }
     }
 
+    invariant favors_only_stand_ins(particles, is_held, is_favored, is_kept, limit, dudless)
+    invariant if fits {
+      every other in 0..particles.size { is_favored[other] == is_held[other] }
+    }
+
     invariant every other in 0..particles.size {
       if is_kept[other] {
-        every later in turn..order.size { is_rival(other, order[later], particles, is_held) }
+        every later in turn..order.size {
+          is_kept[order[later]] or is_rival(other, order[later], particles, is_favored)
+        }
       }
     }
 
     invariant every earlier in 0..turn {
-      has_asked(order[earlier], particles, is_held, is_kept, limit, dudless)
+      is_settled(order[earlier], particles, is_favored, is_kept, limit, dudless)
     }
 
-    proof all_are_rivals(id, particles, is_held, is_kept)
-    proof sparks_are_alike(id, sparks, swarm, dudless)
+    invariant if fits {
+      every earlier in 0..turn {
+        if is_held[order[earlier]] { is_kept[order[earlier]] }
+      }
+    }
+
     if is_kept[id] { continue }
+    proof if fits and is_held[id] { held_leave_room(particles, is_held, is_kept) }
+    proof all_are_rivals(id, particles, is_favored, is_kept)
+    proof sparks_are_alike(id, sparks, swarm, dudless)
     partner = partner_for(id, swarm, sparks, is_held, is_kept, alive, limit) else {
-      prove has_asked(id, particles, is_held, is_kept, limit, dudless)
+      prove lost_its_parent(particles[id], is_kept)
+        or is_crowded_out(id, particles[id], particles, is_favored, is_kept, limit)
+        or (not sparks[id].is_empty() and every spark in sparks[id] {
+          is_crowded_out(id, particles[spark], particles, is_favored, is_kept, limit)
+        })
+
+      prove is_settled(id, particles, is_favored, is_kept, limit, dudless)
       continue
     }
 
     proof sparks_are_alike(partner, sparks, swarm, dudless)
 
-    // A partner is the other half of a rocket and its spark, and hasn't been kept yet.
+    // A partner is one of the rocket's sparks, and hasn't been kept yet.
+    prove not lost_its_parent(particles[id], is_kept)
     prove if partner == id {
-      not needs_a_spark(id, particles, dudless) and not lost_its_parent(particles[id], is_kept)
+      not needs_a_spark(id, particles, dudless)
     } else {
       not is_kept[partner]
-        and ((particles[id].parent == partner
-            and is_vital(particles[id], dudless)
-            and particles[partner].parent is none)
-          or (particles[partner].parent == id
-            and is_vital(particles[partner], dudless)
-            and particles[id].parent is none
-            and is_held[partner] == is_held[id]))
+        and particles[partner].parent == id
+        and is_vital(particles[partner], dudless)
     }
 
     prove every earlier in 0..turn {
       place(particles, is_held, ranks, order[earlier]) < place(particles, is_held, ranks, id)
     }
 
-    proof keeping_undoes_nothing(id, particles, is_held, is_kept, limit, dudless)
-    keep(id, particles, edit is_kept, edit alive)
-    if partner != id {
-      proof keeping_undoes_nothing(partner, particles, is_held, is_kept, limit, dudless)
-      keep(partner, particles, edit is_kept, edit alive)
+    prove every earlier in 0..turn {
+      particles[order[earlier]].parent != id and particles[order[earlier]].parent != partner
     }
+
+    prove if is_held[id] and not is_held[partner] {
+      every other in 0..particles.size {
+        if is_held[other] and particles[other].parent == id {
+          any frame in particles[partner].dies..particles[other].dies {
+            crowd(particles, is_kept, frame) >= limit
+          }
+        }
+      }
+    }
+
+    prove if fits { is_held[partner] == is_held[id] }
+    proof standing_in_is_fair(id, partner, swarm, is_held, is_favored, is_kept, limit, dudless)
+    spec was_kept = is_kept
+    spec was_favored = is_favored
+    spec is_favored = is_favored.with_item_at(partner, is_held[id])
+    keep(id, particles, edit is_kept, edit alive)
+    if partner != id { keep(partner, particles, edit is_kept, edit alive) }
+    proof rivals_only_grow(particles, was_favored, was_kept, is_favored, is_kept)
   }
 
-  proof asking_settles_all(swarm, is_held, is_kept, limit, dudless)
   is_kept
 }
 
-// The rocket or the spark that this particle gets room along with, or itself if it gets room alone.
-// It's none if it gets no room.
+// The spark that this particle gets room along with, or itself if it needs none. It's none if it
+// gets no room.
 fn partner_for(
   id: Int,
   swarm: Swarm,
@@ -314,21 +326,18 @@ fn partner_for(
   limit: Int,
 ) -> Int? {
   particles = swarm.particles
-  if particles[id].parent is some(parent) and not is_kept[parent] {
-    // A held rocket that had no room for a held spark may still be kept with another.
-    if sparks[parent].is_empty() { return none }
-    fit = has_room(particles[id], alive, limit) and has_room(particles[parent], alive, limit)
-    return if fit { parent } else { none }
-  }
-
+  if particles[id].parent is some(parent) and not is_kept[parent] { return none }
   if not has_room(particles[id], alive, limit) { return none }
   if sparks[id].is_empty() { return id }
 
-  // Only a held spark may take room ahead of held particles.
-  sparks[id].first_where(it => is_held[it] == is_held[id] and has_room(particles[it], alive, limit))
+  // If no held spark has room, another stands in.
+  sparks[id].first_where(it => is_held[it] and has_room(particles[it], alive, limit))
+    else sparks[id].first_where(it => has_room(particles[it], alive, limit))
 }
 
 fn has_room(particle: Particle, alive: [Int], limit: Int) -> Bool {
+  claim result == every frame in particle.born..particle.dies { alive[frame] < limit }
+
   alive[particle.born..particle.dies].all(count => count < limit)
 }
 
@@ -403,72 +412,124 @@ proof fn keeping_adds_one(id: Int, particles: [Particle], is_kept: [Bool]) {
   }
 }
 
-// Keeping a particle that has room takes away nobody's reason for having been left out.
-proof fn keeping_undoes_nothing(
+// Keeping a particle and its partner leaves the stand-ins as they were, and may add the partner.
+proof fn standing_in_is_fair(
   id: Int,
-  particles: [Particle],
-  is_held: [Bool],
-  is_kept: [Bool],
-  limit: Int,
-  dudless: [EmitterId],
-) {
-  require is_held.size == is_kept.size == particles.size, 0 <= id < particles.size
-  require every frame in particles[id].born..particles[id].dies {
-    crowd(particles, is_kept, frame) < limit
-  }
-
-  spec after = is_kept.with_item_at(id, true)
-  claim every other in 0..particles.size {
-    if has_asked(other, particles, is_held, is_kept, limit, dudless)
-        and (particles[other].parent != id or is_vital(particles[other], dudless)) {
-      has_asked(other, particles, is_held, after, limit, dudless)
-    }
-  }
-
-  prove every other in 0..particles.size {
-    every frame: Int {
-      rivals(other, particles, is_held, is_kept, frame)
-        <= rivals(other, particles, is_held, after, frame)
-    }
-  }
-
-  prove every other in 0..particles.size {
-    every frame: Int {
-      rivals(other, particles, is_held, is_kept, frame) <= crowd(particles, is_kept, frame)
-    }
-  }
-}
-
-proof fn asking_settles_all(
+  partner: Int,
   swarm: Swarm,
   is_held: [Bool],
+  is_favored: [Bool],
   is_kept: [Bool],
   limit: Int,
   dudless: [EmitterId],
 ) {
   spec particles = swarm.particles
 
-  require is_held.size == is_kept.size == particles.size
-  require every id in 0..particles.size {
-    if is_kept[id] { not lost_its_parent(particles[id], is_kept) }
+  require favors_only_stand_ins(particles, is_held, is_favored, is_kept, limit, dudless)
+  require 0 <= id < particles.size,
+    0 <= partner < particles.size,
+    not is_kept[id],
+    not is_kept[partner]
+  require partner == id
+    or (particles[partner].parent == id and is_vital(particles[partner], dudless))
+  require if is_held[partner] { is_held[id] }
+  require every other in 0..particles.size {
+    if is_kept[other] {
+      not lost_its_parent(particles[other], is_kept) and is_rival(other, id, particles, is_favored)
+    }
   }
 
-  require every id in 0..particles.size {
-    has_asked(id, particles, is_held, is_kept, limit, dudless)
+  require every frame in particles[id].born..particles[id].dies {
+    crowd(particles, is_kept, frame) < limit
   }
 
-  claim every id in 0..particles.size {
-    is_settled(id, particles, is_held, is_kept, limit, dudless)
+  require if is_held[id] and not is_held[partner] {
+    every other in 0..particles.size {
+      if is_held[other] and particles[other].parent == id {
+        any frame in particles[partner].dies..particles[other].dies {
+          crowd(particles, is_kept, frame) >= limit
+        }
+      }
+    }
+  }
+
+  spec favored = is_favored.with_item_at(partner, is_held[id])
+  spec kept = is_kept.with_item_at(id, true).with_item_at(partner, true)
+  claim favors_only_stand_ins(particles, is_held, favored, kept, limit, dudless)
+
+  rivals_only_grow(particles, is_favored, is_kept, favored, kept)
+  prove every frame: Int {
+    rivals(id, particles, is_favored, is_kept, frame) <= crowd(particles, is_kept, frame)
+  }
+
+  prove every other in 0..particles.size {
+    if is_favored[other] and not is_held[other] {
+      stands_in(other, particles, is_held, favored, kept, limit, dudless)
+    }
+  }
+
+  if is_held[id] and not is_held[partner] {
+    prove every other in 0..particles.size {
+      if is_held[other] and particles[other].parent == id {
+        every frame: Int {
+          rivals(other, particles, is_favored, is_kept, frame) == crowd(particles, is_kept, frame)
+        }
+      }
+    } by {
+      if is_held[other] and particles[other].parent == id {
+        all_are_rivals(other, particles, is_favored, is_kept)
+      }
+    }
+
+    prove stands_in(partner, particles, is_held, favored, kept, limit, dudless)
   }
 }
 
-proof fn all_are_rivals(id: Int, particles: [Particle], is_held: [Bool], is_kept: [Bool]) {
-  require is_held.size == is_kept.size == particles.size, 0 <= id < particles.size
+proof fn rivals_only_grow(
+  particles: [Particle],
+  was_favored: [Bool],
+  was_kept: [Bool],
+  is_favored: [Bool],
+  is_kept: [Bool],
+) {
+  require was_favored.size == was_kept.size == is_favored.size == is_kept.size == particles.size
+  require every id in 0..particles.size {
+    if was_kept[id] { is_kept[id] and is_favored[id] == was_favored[id] }
+  }
+
+  claim every id in 0..particles.size {
+    every frame: Int {
+      if is_favored[id] == was_favored[id] {
+        rivals(id, particles, was_favored, was_kept, frame)
+          <= rivals(id, particles, is_favored, is_kept, frame)
+      }
+    }
+  }
+}
+
+proof fn all_are_rivals(id: Int, particles: [Particle], is_favored: [Bool], is_kept: [Bool]) {
+  require is_favored.size == is_kept.size == particles.size, 0 <= id < particles.size
   require every other in 0..particles.size {
-    if is_kept[other] { is_rival(other, id, particles, is_held) }
+    if is_kept[other] { is_rival(other, id, particles, is_favored) }
   }
 
   claim every frame: Int {
-    rivals(id, particles, is_held, is_kept, frame) == crowd(particles, is_kept, frame)
+    rivals(id, particles, is_favored, is_kept, frame) == crowd(particles, is_kept, frame)
+  }
+}
+
+// While only held particles are kept, one that isn't kept yet has left its place free.
+proof fn held_leave_room(particles: [Particle], is_held: [Bool], is_kept: [Bool]) {
+  require is_held.size == is_kept.size == particles.size
+  require every id in 0..particles.size {
+    if is_kept[id] { is_held[id] }
+  }
+
+  claim every id in 0..particles.size {
+    every frame in particles[id].born..particles[id].dies {
+      if is_held[id] and not is_kept[id] {
+        crowd(particles, is_kept, frame) < crowd(particles, is_held, frame)
+      }
+    }
   }
 }

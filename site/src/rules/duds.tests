@@ -91,11 +91,11 @@ test "a rocket is kept if only its briefest spark has room, whether or not it's 
   expect rocket_tally(effect) == rocket_tally(switched(effect, false))
 }
 
-test "a spark that isn't held never takes a held particle's room" (seed: Seed) {
+test "of the sparks that aren't held, only a stand-in takes a held particle's room" (seed: Seed) {
   var effect = one_spark_fits(seed)
   effect.emitters.push(plain_emitter(2, start: 30, end: 31, rate: 1200, life: 1, importance: 1))
   for id, minimum in [1, 100, 100] { effect.emitters[id].minimum = minimum }
-  expect kept(effect, 10) == [0, 0, 0] and kept(effect, 30) == [0, 0, 20]
+  expect kept(effect, 10) == [1, 0, 0] and kept(effect, 30) == [1, 0, 19]
 }
 
 test "a held rocket is left out if more important held particles leave no room for a spark" {
