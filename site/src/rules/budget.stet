@@ -234,6 +234,8 @@ pub fn thin(swarm: Swarm, is_held: [Bool], limit: Limit, dudless: [EmitterId]) -
     }
 
     invariant favors_only_stand_ins(particles, is_held, is_favored, is_kept, limit, dudless)
+
+    // If the held particles all fit, nothing has to stand in.
     invariant if fits {
       every other in 0..particles.size { is_favored[other] == is_held[other] }
     }
@@ -291,6 +293,7 @@ pub fn thin(swarm: Swarm, is_held: [Bool], limit: Limit, dudless: [EmitterId]) -
       particles[order[earlier]].parent != id and particles[order[earlier]].parent != partner
     }
 
+    // A spark only stands in if each held one would outlive it, and meet a full frame then.
     prove if is_held[id] and not is_held[partner] {
       every other in 0..particles.size {
         if is_held[other] and particles[other].parent == id {
@@ -480,8 +483,6 @@ proof fn standing_in_is_fair(
         all_are_rivals(other, particles, is_favored, is_kept)
       }
     }
-
-    prove stands_in(partner, particles, is_held, favored, kept, limit, dudless)
   }
 }
 
