@@ -1,5 +1,5 @@
 import test_tabs { BrowserTab, TestColor, css, open_blank_tab, open_tab, wait }
-import ./pages { alive, enter, open_paused }
+import ./pages { alive, enter, open_paused, saved_effect }
 
 with test_tabs
 
@@ -91,4 +91,37 @@ test "the help lists the keys, which wait until it's closed" {
   expect tab.is_visible("Play") and tab.count(css("dialog")) == 0
   tab.press("j")
   expect tab.is_visible("Pause")
+}
+
+fn clip_ends(tab: BrowserTab) -> List<Int> {
+  saved_effect(tab).emitters.map(it => Int(it.clip.end))
+}
+
+test "the playback keys move the playhead from the Length list, and leave the length alone" {
+  tab = open_paused()
+  tab.type("Length", "6 s")
+  expect tab.is_focused("Length")
+  for (key, wanted) in [("home", 0), ("right", 1), ("end", 359), ("left", 358)] {
+    tab.press(key)
+    expect frame(tab) == wanted and tab.value("Length") == "6"
+  }
+
+  expect clip_ends(tab) == [36, 180, 160, 210, 240]
+}
+
+test "End goes to the last frame from the playback speed, which stays as it was" {
+  tab = open_paused()
+  tab.press_in("Playback speed", "end")
+  expect frame(tab) == 299 and tab.value("Playback speed") == "full"
+}
+
+test "a length that trims clips gives a notice, and Undo restores them" {
+  tab = open_paused()
+  tab.type("Length", "4 s")
+  expect clip_ends(tab) == [36, 180, 160, 210, 240] and tab.count(css(".toast")) == 0
+  tab.type("Length", "3 s")
+  expect clip_ends(tab) == [36, 180, 160, 180, 180]
+  expect tab.is_visible("The shorter length trimmed or moved a clip. Undo brings it back.")
+  tab.click("Undo")
+  expect clip_ends(tab) == [36, 180, 160, 210, 240]
 }
