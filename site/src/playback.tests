@@ -1,5 +1,7 @@
 import test_tabs { BrowserTab, TestColor, css, open_blank_tab, open_tab, wait }
-import ./pages { alive, enter, open_paused, saved_effect }
+import ./pages { alive, enter, open_effect, open_paused, saved_effect }
+import ./rules/effect { Effect }
+import ./rules/helpers { effect_of, plain_emitter }
 
 with test_tabs
 
@@ -124,4 +126,52 @@ test "a length that trims clips gives a notice, and Undo restores them" {
   expect tab.is_visible("The shorter length trimmed or moved a clip. Undo brings it back.")
   tab.click("Undo")
   expect clip_ends(tab) == [36, 180, 160, 210, 240]
+}
+
+test "on any closed list, each key that moves the playhead does just what the help says" {
+  tab = open_paused()
+  tab.type("Playback speed", "½×")
+  expect tab.count(css("select")) == 2
+  list = each("Length", "Playback speed")
+  for (key, wanted) in [
+    ("home", 0),
+    ("shift+right", 10),
+    ("right", 11),
+    ("end", 299),
+    ("shift+left", 289),
+    ("left", 288),
+  ] {
+    tab.press_in(list, key)
+    expect frame(tab) == wanted and tab.is_disabled("Undo")
+    expect (tab.value("Length"), tab.value("Playback speed")) == ("5", "half")
+  }
+
+  before = tab.value(list)
+  tab.press("down")
+  expect tab.value(list) != before and frame(tab) == 288
+  tab.press("up")
+  expect tab.value(list) == before and frame(tab) == 288
+}
+
+test "any change of length has one notice if it changes a clip, and none if it doesn't" {
+  set_time_limit(120s)
+  (start, end) = each((0, 60), (0, 61), (100, 120), (130, 170), (200, 240))
+  before = Effect { ..effect_of([plain_emitter(0, start: start, end: end)]), seconds: 4 }
+  tab = open_effect(before)
+  match each("5 s", "2 s", "1 s", "a press", "a hold") {
+    "a press" => tab.press_in("Length", "up")
+    "a hold" => {
+      tab.focus("Length")
+      tab.key_down("up")
+      for _ in 0..2 { tab.key_repeat("up") }
+      tab.key_up("up")
+    }
+    length => tab.type("Length", length)
+  }
+
+  after = saved_effect(tab)
+  expect after.seconds != 4
+  expect tab.count(css(".toast"), showing: "Undo") == Int(after.emitters != before.emitters)
+  tab.click("Undo")
+  expect saved_effect(tab) == before
 }
