@@ -17,17 +17,23 @@ var listener = shortcuts.Listener()
 
 fn press_key(event: KeyEvent) {
   if is_for_its_target(event) { return }
-  if @listener.press(event, commands.all) is some(order) { commands.run(order) }
+
+  // A list counts as a text field, but while it's closed, it only needs Up and Down to step.
+  is_on_a_list = moves_the_playhead(event.key) and is_on(event, "select:not(:is(:open))")
+  key = KeyEvent { ..event, in_text_field: event.in_text_field and not is_on_a_list }
+  if @listener.press(key, commands.all) is some(order) { commands.run(order) }
 }
 
 // Some controls have their own use for a key, which comes before the page's.
 fn is_for_its_target(event: KeyEvent) -> Bool {
-  target = browser.event_of(event.handle)?.target?.as<Element>() else return false
-  match event.key {
-    " " => target.matches("[type=checkbox], [role=menuitem], .tracks > li > button")
-    "ArrowLeft" | "ArrowRight" | "Home" | "End" => target.matches("input, [role=tab]")
-    else => false
-  }
+  if moves_the_playhead(event.key) { return is_on(event, "input, [role=tab]") }
+  event.key == " " and is_on(event, "[type=checkbox], [role=menuitem], .tracks > li > button")
+}
+
+fn moves_the_playhead(key: Str) -> Bool { key is "ArrowLeft" | "ArrowRight" | "Home" | "End" }
+
+fn is_on(event: KeyEvent, selector: Str) -> Bool {
+  browser.event_of(event.handle)?.target?.as<Element>()?.matches(selector) else false
 }
 
 // A field only reports what was typed in it when it loses the focus.

@@ -2,6 +2,8 @@
 import icons { Icon }
 import uploads
 import widgets/menus
+import widgets/toasts
+import ../rules/effect { Seconds }
 import ../rules/presets { Preset }
 import ../rules/samples { Sample }
 import ../state/editor
@@ -57,15 +59,27 @@ view AddMenu() {
   </menus.Menu>
 }
 
+// A held key may pass through several lengths in one step, which gets one notice.
+fn set_length(seconds: Seconds) {
+  were_clips_whole = editor.current.emitters == editor.committed.emitters
+  editor.adjust(it => it.set_seconds(seconds))
+  if were_clips_whole and editor.current.emitters != editor.committed.emitters {
+    toasts.show(
+      "The shorter length trimmed or moved a clip. Undo brings it back.",
+      kind: :warning,
+      duration: 10s,
+    )
+  }
+
+  editor.commit_unless_held()
+}
+
 view LengthPicker() {
   <select
     aria-label="Length"
     data-tip="The effect's length"
     value={editor.current.seconds}
-    on.change={
-      editor.adjust(it => it.set_seconds(value))
-      editor.commit_unless_held()
-    }
+    on.change={set_length(value)}
   >
     for seconds in 1..=10 { <option value="{seconds}">"{seconds} s"</option> }
   </select>
