@@ -3,6 +3,7 @@ import json
 import test_tabs { BrowserTab, css, open_blank_tab, open_tab, role, wait }
 import ./pages { drizzle_and_blast, enter, open_effect, saved_effect }
 import ./rules/effect { Effect }
+import ./rules/helpers { Few }
 
 with test_tabs
 
@@ -23,6 +24,11 @@ fn open_finale(tab: BrowserTab) {
 fn go_back_to(tab: BrowserTab, name: Str) {
   tab.click("Samples")
   tab.click(css("[role=menuitem]", showing: "Back to “{name}”"))
+}
+
+fn drop_file(tab: BrowserTab, effect: Effect) {
+  tab.add_file("{effect.name}.json", "application/json", json.encode(effect).bytes)
+  tab.drop_files(css("main"), ["{effect.name}.json"])
 }
 
 fn losses(tab: BrowserTab) -> List<Text> { tab.texts(css(".toast", showing: "Download")) }
@@ -93,5 +99,44 @@ test "a list from before there were times shows each entry, and going back to on
   for number in reverse 1..=10 {
     go_back_to(tab, "Old {number}")
     expect saved_effect(tab) == named("Old {number}") and losses(tab).is_empty()
+  }
+}
+
+type Step = sample | new_file | oldest_file | go_back(Few) | rename | undo
+
+// The names on the list, from the newest.
+fn listed(tab: BrowserTab) -> List<Text> {
+  entries(tab).map(it => it.trim_prefix("Back to “").cut_text("”").0)
+}
+
+// Different effects have different names here.
+test "whatever leaves the list, in either tab, is the open effect or can be downloaded" (
+  steps: [(Step, Bool); 6],
+) {
+  set_time_limit(240s)
+  first = open_with_a_full_list()
+  second = open_tab("/")
+  second.click("Pause")
+  for number, (step, is_in_first) in steps {
+    tab = if is_in_first { first } else { second }
+    before = listed(tab)
+    match step {
+      :sample => open_finale(tab)
+      :new_file => drop_file(tab, named("File {number}"))
+      :oldest_file => drop_file(tab, named(before[9]))
+      :go_back(place) => go_back_to(tab, before[[0, 1, 4, 7, 8, 9][place - 1]])
+      :rename => enter(tab, "Effect name", "Edit {number}")
+      :undo => if tab.is_enabled("Undo") { tab.click("Undo") }
+    }
+
+    wait(10ms)
+    after = listed(tab)
+    gone = before.filter(it => not after.has(it) and it != saved_effect(tab).name)
+    expect after.size == 10 and losses(tab).size == gone.size
+    for name in gone {
+      expect losses(tab)[0].contains("“{name}”")
+      tab.click("Download")
+      expect tab.downloads().last()?.text() == json.encode(named(name))
+    }
   }
 }
