@@ -2,7 +2,7 @@
 import json
 import test_tabs
 import test_tabs { BrowserTab, TabStorageArea, css, open_blank_tab, open_tab, role, wait }
-import ./pages { drizzle_and_blast, enter, open_effect, saved_effect }
+import ./pages { drizzle_and_blast, enter, go_back_to, open_effect, saved_effect }
 import ./rules/effect { Effect }
 
 with test_tabs
@@ -42,7 +42,7 @@ test "an effect isn't lost by looking at a sample and then reloading" {
   tab = open_effect(drizzle_and_blast())
   pick_from_samples(tab, "Sweetheart bonus")
   tab.reload()
-  pick_from_samples(tab, "Back to “Test”")
+  go_back_to(tab, "Test")
   expect saved_effect(tab) == drizzle_and_blast()
 }
 
@@ -68,7 +68,7 @@ test "an effect can be had back however it was replaced, in whichever tab, and w
   wait(10ms)
   if each(false, true) { tab.reload() }
   expect tab.value("Effect name") != "Mine"
-  pick_from_samples(tab, "Back to “Mine”")
+  go_back_to(tab, "Mine")
   expect saved_effect(tab) == mine
 }
 

@@ -1,6 +1,6 @@
 // Helpers for the page tests.
 import json
-import test_tabs { BrowserTab, css, open_blank_tab, open_tab, role, wait }
+import test_tabs { BrowserTab, css, open_blank_tab, open_tab, wait }
 import ./rules/effect { Effect }
 import ./rules/helpers { effect_of, plain_emitter }
 
@@ -52,13 +52,17 @@ pub fn open_by(way: Way, text: Str) -> BrowserTab {
       others = ["Newer", "Older"].map(name => json.encode(Effect { ..drizzle_and_blast(), name }))
       tab.store(:unsent, "shelf", `{"effects":[` + [others[0], text, others[1]].join(",") + "]}")
       tab.reload()
-      tab.click("Samples")
-      tab.click(role(:menuitem, "Back to “Test”"))
+      go_back_to(tab, "Test")
     }
   }
 
   wait(10ms)
   tab
+}
+
+pub fn go_back_to(tab: BrowserTab, name: Str) {
+  tab.click("Samples")
+  tab.click(css("[role=menuitem]", showing: "Back to “{name}”"))
 }
 
 pub fn saved_effect(tab: BrowserTab) -> Effect {

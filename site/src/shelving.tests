@@ -1,9 +1,10 @@
 // No effect drops off the Samples menu without a chance to keep it.
 import json
+import random
 import test_tabs { BrowserTab, css, open_blank_tab, open_tab, role, wait }
-import ./pages { drizzle_and_blast, enter, open_effect, saved_effect }
+import ./pages { drizzle_and_blast, enter, go_back_to, open_effect, saved_effect }
 import ./rules/effect { Effect }
-import ./rules/helpers { Few }
+import ./rules/helpers { plain_burst }
 
 with test_tabs
 
@@ -21,22 +22,17 @@ fn open_finale(tab: BrowserTab) {
   tab.click(role(:menuitem, "Fireworks finale"))
 }
 
-fn go_back_to(tab: BrowserTab, name: Str) {
-  tab.click("Samples")
-  tab.click(css("[role=menuitem]", showing: "Back to “{name}”"))
-}
-
 fn drop_file(tab: BrowserTab, effect: Effect) {
   tab.add_file("{effect.name}.json", "application/json", json.encode(effect).bytes)
-  tab.drop_files(css("main"), ["{effect.name}.json"])
+  tab.drop_files(css("h1"), ["{effect.name}.json"])
 }
 
 fn losses(tab: BrowserTab) -> List<Text> { tab.texts(css(".toast", showing: "Download")) }
 
 // The list is as the page used to save it, with no times. "Old 10" is the oldest.
-fn open_with_a_full_list() -> BrowserTab {
+fn open_with_a_full_list(oldest: Effect = named("Old 10")) -> BrowserTab {
   tab = open_effect(named("Mine"))
-  effects = List.filled_by(10, place => named("Old {place + 1}"))
+  effects = List.filled_by(9, place => named("Old {place + 1}")) + [oldest]
   tab.store(:unsent, "shelf", `{"effects":` + json.encode(effects) + "}")
   tab.reload()
   tab.click("Pause")
@@ -102,7 +98,27 @@ test "a list from before there were times shows each entry, and going back to on
   }
 }
 
-type Step = sample | new_file | oldest_file | go_back(Few) | rename | undo
+test "each loss has a notice of its own, which later ones don't replace, until it's closed" {
+  tab = open_with_a_full_list()
+  for number in 0..5 { drop_file(tab, named("File {number}")) }
+  wait(1m)
+  expect losses(tab).size == 5
+  tab.click(css(".toast:first-child [aria-label=Dismiss]"))
+  wait(1s)
+  expect losses(tab).size == 4 and tab.downloads().is_empty()
+}
+
+test "the oldest entry is offered whole if it only opens trimmed" {
+  set_time_limit(120s)
+  var heavy = named("Heavy")
+  heavy.emitters[0].bursts = [plain_burst(60, 2), plain_burst(60, 2)]
+  tab = open_with_a_full_list(oldest: heavy)
+  go_back_to(tab, "Heavy")
+  tab.click("Download")
+  expect saved_effect(tab) != heavy and tab.downloads()[0].text() == json.encode(heavy)
+}
+
+type Step = sample | new_file | oldest_file | oldest_entry | any_entry | rename | undo
 
 // The names on the list, from the newest.
 fn listed(tab: BrowserTab) -> List<Text> {
@@ -110,22 +126,28 @@ fn listed(tab: BrowserTab) -> List<Text> {
 }
 
 // Different effects have different names here.
-test "whatever leaves the list, in either tab, is the open effect or can be downloaded" (
-  steps: [(Step, Bool); 6],
-) {
+test "whatever leaves the list, in either tab, is the open effect or can be downloaded" {
   set_time_limit(240s)
+  var dice = random.new(each(1, 2, 3))
+  var steps = List.filled(6, Step.all).flat_map(it => it)
+  dice.shuffle(edit steps)
   first = open_with_a_full_list()
   second = open_tab("/")
   second.click("Pause")
-  for number, (step, is_in_first) in steps {
-    tab = if is_in_first { first } else { second }
+  var renamed = Map<Text, Effect>()
+  for number, step in steps {
+    tab = if dice.below(3) > 0 { first } else { second }
     before = listed(tab)
     match step {
       :sample => open_finale(tab)
       :new_file => drop_file(tab, named("File {number}"))
-      :oldest_file => drop_file(tab, named(before[9]))
-      :go_back(place) => go_back_to(tab, before[[0, 1, 4, 7, 8, 9][place - 1]])
-      :rename => enter(tab, "Effect name", "Edit {number}")
+      :oldest_file => drop_file(tab, renamed.get(before[9]) else named(before[9]))
+      :oldest_entry => go_back_to(tab, before[9])
+      :any_entry => go_back_to(tab, before[dice.below(10)])
+      :rename => {
+        enter(tab, "Effect name", "Edit {number}")
+        renamed["Edit {number}"] = saved_effect(tab)
+      }
       :undo => if tab.is_enabled("Undo") { tab.click("Undo") }
     }
 
@@ -136,7 +158,7 @@ test "whatever leaves the list, in either tab, is the open effect or can be down
     for name in gone {
       expect losses(tab)[0].contains("“{name}”")
       tab.click("Download")
-      expect tab.downloads().last()?.text() == json.encode(named(name))
+      expect tab.downloads().last()?.text() == json.encode(renamed.get(name) else named(name))
     }
   }
 }

@@ -38,24 +38,39 @@ pub action open_file(file: File) {
 
 fn open_or_refuse(original: Effect, name: Str) {
   opened = fitted(original) else return refuse(name)
-  outgoing = copy editor.current
-  @shelf.change(it => it.put(copy outgoing))
+  (outgoing, now) = (copy editor.current, Clock.now())
+  pushed_off = @shelf.change(it => it.put(copy outgoing, now))
   editor.change(effect => effect = copy opened)
   selection.clear()
   playhead.start_over()
   toasts.show("Opened “{opened.name}”. Undo or the Samples menu brings back what was here.")
   editor.say_if_trimmed(original)
+  for effect in pushed_off {
+    if effect != opened { offer(effect) }
+  }
+}
+
+// This may be the only copy that's left, so each notice stays until it's used or closed.
+action offer(effect: Effect) {
+  overlap if running
+
+  text = "“{effect.title()}” has dropped off the Samples menu."
+  if await toasts.show_with_button(text, "Download", kind: :warning, duration: 0s) {
+    download_effect(effect)
+  }
 }
 
 fn refuse(name: Str) {
   toasts.show("{name} isn't an effect that this editor can open.", kind: :error)
 }
 
-pub fn download_effect() { download(json.encode(editor.current), "effect") }
+pub fn download_effect(effect: Effect) { download(json.encode(effect), effect, "effect") }
 
-pub fn download_lighter_version() { download(export.lighter_file(preview.pair), "lighter") }
+pub fn download_lighter_version() {
+  download(export.lighter_file(preview.pair), editor.current, "lighter")
+}
 
-fn download(text: Str, kind: Str) {
-  name = if editor.current.name.is_blank() { "Sparkle" } else { editor.current.name.trim() }
+fn download(text: Str, effect: Effect, kind: Str) {
+  name = if effect.name.is_blank() { "Sparkle" } else { effect.name.trim() }
   Files.download(File([text], "{name}.{kind}.json"))
 }

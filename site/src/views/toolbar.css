@@ -21,6 +21,7 @@ h1 :global(svg) { color: #ffc83d; }
 select { width: auto; }
 .preset-dot { width: 10px; height: 10px; border-radius: 50%; }
 .file-buttons { display: flex; gap: 4px; }
+.back { display: grid; padding-block: 3px; line-height: 1.25; white-space: normal; }
 
 .title {
   flex: 1;

@@ -1,11 +1,13 @@
 // The bar along the top, whose buttons act on the whole effect.
 import icons { Icon }
+import locale
 import uploads
 import widgets/menus
 import widgets/toasts
 import ../rules/effect { Seconds }
 import ../rules/presets { Preset }
 import ../rules/samples { Sample }
+import ../rules/shelf { Shelved }
 import ../state/editor
 import ../state/emitters
 import ../state/files
@@ -97,9 +99,7 @@ view FileButtons() {
         <menus.MenuItem on.click={files.open(sample.effect())}>{sample.label}</menus.MenuItem>
       }
       if not files.replaced.is_empty() { <hr/> }
-      for place, effect in files.replaced key place {
-        <menus.MenuItem on.click={files.open(effect)}>"Back to “{effect.title()}”"</menus.MenuItem>
-      }
+      for place, shelved in files.replaced key place { <BackItem shelved={shelved}/> }
     </menus.Menu>
     <uploads.FileButton
       class="ghost"
@@ -115,11 +115,24 @@ view FileButtons() {
       class="ghost"
       aria-label="Save"
       data-tip="Download this effect, to open later"
-      on.click={files.download_effect()}
+      on.click={files.download_effect(editor.current)}
     >
       <Icon name={icons.save}/><span class="word">"Save"</span>
     </button>
     <button class="primary" on.click={@is_exporting = true}>"Export"</button>
   </div>
   if @is_exporting { <ExportDialog on.close={@is_exporting = false}/> }
+}
+
+// The time has its seconds, since a sample can be opened and edited twice in a minute.
+view BackItem(shelved: Shelved) {
+  <menus.MenuItem on.click={files.open(shelved.effect.value)}>
+    <span class="back">
+      <span>"Back to “{shelved.effect.value.title()}”"</span>
+      if shelved.replaced_at is some(time) {
+        " "
+        <small class="muted">{locale.date_time(time, time_style: :medium)}</small>
+      }
+    </span>
+  </menus.MenuItem>
 }
