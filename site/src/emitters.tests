@@ -69,3 +69,14 @@ test "shortening the effect brings the playhead and the clips inside it" {
     and tab.value("Ends at") == "60"
     and alive(tab) == ["120", "100"]
 }
+
+test "a duplicate keeps a Russian name whole, on the page and in the exported file" {
+  name = "Золотые монеты на экране победы"
+  tab = open_effect(drizzle_and_blast())
+  enter(tab, "Emitter name", name)
+  tab.click("Duplicate emitter")
+  expect names(tab) == ["{name} 2", name, "Blast"]
+  tab.click("Export")
+  tab.click("Download JSON")
+  expect tab.downloads()[0].text().contains(`"emitter":"` + name + ` 2"`)
+}

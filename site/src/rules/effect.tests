@@ -50,3 +50,28 @@ test "an effect reads back from JSON, unless two emitters share an id" {
   expect json.try_decode<Effect>(text) == effect
   expect json.try_decode<Effect>(text.replace(`"id":1`, `"id":0`)) is none
 }
+
+// The names that this many copies of an emitter get, from the last to the first.
+fn copies_of(name: Name, count: Int) -> List<Text> {
+  original = Emitter { ..plain_emitter(0), name }
+  var effect = effect_of([original])
+  for _ in 0..count { _ = effect.add(original) }
+  effect.emitters[..count].map(it => "{it.name}")
+}
+
+test "a copy has the whole name, in any language, and the lowest number that's free" {
+  name = each("Золотые монеты на экране победы", "勝利画面の金色のコインが降るエフェクト", "Coins")
+  expect copies_of(name, 2) == ["{name} 3", "{name} 2"]
+}
+
+test "a copy's name is only cut as far as it takes to fit 40 characters" {
+  letter = each("a", "ж", "金", "🎉")
+  size = each(1..=40)
+  expect copies_of(letter.repeat(size), 7)
+    == [8, 7, 6, 5, 4, 3, 2].map(number => "{letter.repeat(min(size, 38))} {number}")
+}
+
+test "a copy doesn't get its original's name back by being cut" {
+  start = "ж".repeat(38)
+  expect copies_of("{start} 2", 1) == ["{start} 3"]
+}
