@@ -128,7 +128,8 @@ fn Effect.unused_name(self, wanted: Name) -> Name {
   var name = wanted, number = 1
   while @emitters.any(emitter => emitter.name == name) {
     number += 1
-    name = "{wanted.first_bytes(36)} {number}"
+    ending = " {number}"
+    name = "{wanted.first_chars(40 - ending.size)}{ending}"
   }
 
   name
