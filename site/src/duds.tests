@@ -1,7 +1,7 @@
 // The "No duds" switch, and what the page shows of a dud that's left out.
 import json
-import test_tabs { BrowserTab, css, open_tab, role, wait }
-import ./pages { Way, alive, enter, open_by, open_effect, saved_effect }
+import test_tabs { BrowserTab, css, open_tab, wait }
+import ./pages { Way, add_emitter, alive, drop_file, enter, open_by, open_effect, saved_effect }
 import ./rules/export { Export }
 import ./rules/helpers { rocket_and_coins, rocket_coins_and_dust }
 
@@ -40,8 +40,7 @@ test "the switch is on in another tab, and after a reload, and Save and Open" {
 
   tab.click("Save")
   colleague = open_tab("/", browser: "colleague")
-  colleague.add_file("saved.json", "application/json", tab.downloads()[0].body)
-  colleague.drop_files(css("main"), ["saved.json"])
+  drop_file(colleague, "saved.json", tab.downloads()[0].text())
   colleague.click("Bursts")
   expect colleague.is_checked("No duds") and switches(colleague) == [true, false]
 }
@@ -50,8 +49,7 @@ test "a duplicate has its emitter's switch, and a new emitter's is off" {
   tab = open_bursts(true)
   tab.click("Duplicate emitter")
   expect tab.is_checked("No duds")
-  tab.click("Add emitter")
-  tab.click(role(:menuitem, "Fireworks"))
+  add_emitter(tab, "Fireworks")
   expect not tab.is_checked("No duds") and switches(tab) == [false, true, true, false]
 }
 

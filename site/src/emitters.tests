@@ -1,20 +1,15 @@
-import test_tabs { BrowserTab, css, role }
-import ./pages { alive, drizzle_and_blast, enter, open_effect, saved_effect }
+import test_tabs { BrowserTab, css }
+import ./pages { add_emitter, alive, drizzle_and_blast, enter, open_effect, saved_effect }
 
 with test_tabs
 
 fn names(tab: BrowserTab) -> List<Text> { tab.texts(css(".track strong")) }
 
-fn add(tab: BrowserTab, preset: Str) {
-  tab.click("Add emitter")
-  tab.click(role(:menuitem, preset))
-}
-
 test "a new emitter starts at the playhead, or as near as fits, and is selected" {
   tab = open_effect(drizzle_and_blast())
-  add(tab, "Star blast")
+  add_emitter(tab, "Star blast")
   expect tab.value("Emitter name") == "Star blast" and tab.value("Starts at") == "64"
-  add(tab, "Coin fountain")
+  add_emitter(tab, "Coin fountain")
   expect (tab.value("Starts at"), tab.value("Ends at")) == ("30", "180")
   expect names(tab) == ["Coin fountain", "Star blast", "Drizzle", "Blast"]
 }
@@ -27,7 +22,7 @@ test "duplicates get their own names and paths, until there are eight" {
 
   for _ in 3..8 { tab.click("Duplicate emitter") }
   expect tab.is_disabled("Duplicate emitter")
-  add(tab, "Hearts")
+  add_emitter(tab, "Hearts")
   expect names(tab).size == 8 and tab.is_visible("An effect can have up to 8 emitters.")
 }
 

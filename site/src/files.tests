@@ -1,6 +1,8 @@
 import json
-import test_tabs { BrowserTab, css, role }
-import ./pages { alive, drizzle_and_blast, enter, open_effect, open_paused, saved_effect }
+import test_tabs { css, open_tab }
+import ./pages {
+  alive, choose_file, drizzle_and_blast, drop_file, enter, open_effect, open_sample, saved_effect,
+}
 import ./rules/clip { Clip, Key }
 import ./rules/effect { Effect }
 import ./rules/export { Export, lighter_file }
@@ -9,11 +11,6 @@ import ./rules/pair { Pair }
 
 with test_tabs
 
-fn drop(tab: BrowserTab, text: Str) {
-  tab.add_file("dropped.json", "application/json", text.bytes)
-  tab.drop_files(css("main"), ["dropped.json"])
-}
-
 test "an effect that's saved opens in another browser" {
   tab = open_effect(drizzle_and_blast())
   enter(tab, "Effect name", "Rainy day")
@@ -21,10 +18,9 @@ test "an effect that's saved opens in another browser" {
   file = tab.downloads()[0]
   expect file.name == "Rainy day.effect.json"
 
-  other = test_tabs.open_tab("/", browser: "colleague")
+  other = open_tab("/", browser: "colleague")
   other.click("Pause")
-  other.add_file(file.name, "application/json", file.body)
-  other.type(css("[type=file]"), file.name)
+  choose_file(other, file.name, file.text())
   expect saved_effect(other) == Effect { ..drizzle_and_blast(), name: "Rainy day" }
   expect alive(other) == ["120", "100"]
 }
@@ -41,7 +37,7 @@ test "a file's own text opens, and not just what this version of the page writes
     `"keeps_color":true}],"is_muted":false}]}`,
   ]
 
-  drop(tab, text.join(""))
+  drop_file(tab, "dropped.json", text.join(""))
   expect saved_effect(tab) == effect_of([plain_emitter(0, end: 2, bursts: [plain_burst(2, 9)])])
 }
 
@@ -51,8 +47,9 @@ test "a file that's damaged, or too heavy for any cut, is refused, and the effec
   good = json.encode(drizzle_and_blast())
   heavy =
     effect_of([plain_emitter(0, rate: 1200, bursts: [plain_burst(60, 9), plain_burst(60, 9)])])
-  drop(
+  drop_file(
     tab,
+    "dropped.json",
     each("", good.first_bytes(90), good.replace(`"end":65`, `"end":60`), json.encode(heavy)),
   )
   expect tab.is_visible("dropped.json isn't an effect that this editor can open.")
@@ -61,7 +58,7 @@ test "a file that's damaged, or too heavy for any cut, is refused, and the effec
 
 test "a clip that's beyond the end of a file's timeline is brought onto it" {
   tab = open_effect(drizzle_and_blast())
-  drop(tab, json.encode(effect_of([plain_emitter(0, start: 400, end: 450)])))
+  drop_file(tab, "dropped.json", json.encode(effect_of([plain_emitter(0, start: 400, end: 450)])))
   expect (tab.value("Starts at"), tab.value("Ends at")) == ("130", "180")
 }
 
@@ -77,7 +74,7 @@ test "a file that's too heavy once its clips are on the timeline is refused, and
   stray.clip = Clip { start: 400, end: 450, keys }
 
   tab = open_effect(drizzle_and_blast())
-  drop(tab, json.encode(effect_of([stray])))
+  drop_file(tab, "dropped.json", json.encode(effect_of([stray])))
   expect tab.count(css(".toast")) == 1
   expect tab.is_visible("dropped.json isn't an effect that this editor can open.")
   expect alive(tab) == ["120", "100"] and tab.is_disabled("Undo")
@@ -93,14 +90,13 @@ test "an effect with all the emitters, keyframes and bursts that fit can be open
   }))
 
   tab = open_effect(drizzle_and_blast())
-  drop(tab, json.pretty(json.encode(fullest)))
+  drop_file(tab, "dropped.json", json.pretty(json.encode(fullest)))
   expect saved_effect(tab) == fullest
 }
 
 test "opening a sample can be undone" {
   tab = open_effect(drizzle_and_blast())
-  tab.click("Samples")
-  tab.click(role(:menuitem, "Fireworks finale"))
+  open_sample(tab, "Fireworks finale")
   expect tab.value("Effect name") == "Fireworks finale" and tab.count(css(".track")) == 4
   tab.click("Undo")
   expect saved_effect(tab) == drizzle_and_blast()

@@ -1,21 +1,14 @@
 // From pressing an arrow key to letting it go is one step to undo.
 import test_tabs { BrowserTab, open_tab, wait }
-import ./pages { drizzle_and_blast, open_effect, saved_effect }
+import ./pages { drizzle_and_blast, hold_key, open_effect, saved_effect }
 import ./rules/effect { Effect }
 import ./rules/helpers { plain_burst }
 
 with test_tabs
 
-// Holds a key on a control until it has acted this many times, and doesn't let go.
-fn hold(tab: BrowserTab, control: Str, key: Str, times: Int) {
-  tab.focus(control)
-  tab.key_down(key)
-  for _ in 1..times { tab.key_repeat(key) }
-}
-
 test "holding Up on a keyframe is one step" {
   tab = open_effect(drizzle_and_blast())
-  hold(tab, "Keyframe 1 of Drizzle", "up", 30)
+  hold_key(tab, "Keyframe 1 of Drizzle", "up", 30)
   expect tab.is_visible("90/s")
   tab.key_up("up")
   tab.click("Undo")
@@ -26,7 +19,7 @@ test "holding Up on a keyframe is one step" {
 
 test "holding Right on the limit's slider is one step" {
   tab = open_effect(drizzle_and_blast())
-  hold(tab, "Particle limit slider", "right", 30)
+  hold_key(tab, "Particle limit slider", "right", 30)
   expect tab.value("Particle limit") == "130"
   tab.key_up("right")
   tab.click("Undo")
@@ -79,7 +72,7 @@ test "on every kind of control, the page follows each repeat, and each hold is o
   tab.click(topic)
   var saves: List<Effect> = [with_a_burst()]
   for _ in 0..2 {
-    hold(tab, control, key, 1)
+    hold_key(tab, control, key, 1)
     before = reading(tab, control)
     tab.key_repeat(key)
     expect reading(tab, control) != before
@@ -100,7 +93,7 @@ test "a hold that's cut short is saved as far as it got" {
   set_time_limit(120s)
   var tab = open_effect(drizzle_and_blast())
   control = each("Limit line", "Particle limit slider", "Particle limit")
-  hold(tab, control, "up", 5)
+  hold_key(tab, control, "up", 5)
   way = each("tab", "click", "window", "hide", "reload", "close")
   match way {
     "tab" => tab.press("tab")
@@ -124,7 +117,7 @@ test "a hold that's cut short is saved as far as it got" {
 
 test "a second arrow key begins a step of its own, and Shift doesn't" {
   tab = open_effect(drizzle_and_blast())
-  hold(tab, "Limit line", "up", 5)
+  hold_key(tab, "Limit line", "up", 5)
   tab.key_down("down")
   tab.key_up("up")
   tab.key_down("shift")
@@ -146,7 +139,7 @@ test "a hold that reaches the most particles keeps the last value that fitted" {
   effect.emitters[0].bursts = [plain_burst(60, 1), plain_burst(60, 1)]
   tab = open_effect(effect)
   (control, key) = each(("End of Drizzle", "right"), ("Ends at slider", "right"), ("Ends at", "up"))
-  hold(tab, control, key, 4)
+  hold_key(tab, control, key, 4)
   tab.key_up(key)
   expect saved_effect(tab).emitters[0].clip.end == 8 and tab.value("Ends at") == "8"
   tab.click("Undo")

@@ -1,8 +1,10 @@
 // Nothing that an artist makes should be lost.
 import json
-import test_tabs
-import test_tabs { BrowserTab, TabStorageArea, css, open_blank_tab, open_tab, role, wait }
-import ./pages { drizzle_and_blast, enter, go_back_to, open_effect, saved_effect }
+import test_tabs { TabStorageArea, css, open_blank_tab, open_tab, wait }
+import ./pages {
+  choose_file, drizzle_and_blast, drop_file, enter, go_back_to, open_effect, open_sample,
+  saved_effect,
+}
 import ./rules/effect { Effect }
 
 with test_tabs
@@ -33,14 +35,9 @@ test "a damaged save is reported, unless it's an earlier version's and there's a
   expect tab.count(css(".toast"), showing: "couldn't be read") == notices
 }
 
-fn pick_from_samples(tab: BrowserTab, item: Str) {
-  tab.click("Samples")
-  tab.click(role(:menuitem, item))
-}
-
 test "an effect isn't lost by looking at a sample and then reloading" {
   tab = open_effect(drizzle_and_blast())
-  pick_from_samples(tab, "Sweetheart bonus")
+  open_sample(tab, "Sweetheart bonus")
   tab.reload()
   go_back_to(tab, "Test")
   expect saved_effect(tab) == drizzle_and_blast()
@@ -53,16 +50,16 @@ test "an effect can be had back however it was replaced, in whichever tab, and w
   mine = saved_effect(tab)
 
   replacer = if each("this tab", "another tab") == "this tab" { tab } else { open_tab("/") }
-  replacer.add_file("theirs.json", "application/json", json.encode(drizzle_and_blast()).bytes)
+  theirs = json.encode(drizzle_and_blast())
   match each("a sample", "Open", "a drop") {
-    "a sample" => pick_from_samples(replacer, "Blank effect")
-    "Open" => replacer.type(css("[type=file]"), "theirs.json")
-    else => replacer.drop_files(css("main"), ["theirs.json"])
+    "a sample" => open_sample(replacer, "Blank effect")
+    "Open" => choose_file(replacer, "theirs.json", theirs)
+    else => drop_file(replacer, "theirs.json", theirs)
   }
 
   if each(false, true) {
     enter(replacer, "Effect name", "Second")
-    pick_from_samples(replacer, "Blank effect")
+    open_sample(replacer, "Blank effect")
   }
 
   wait(10ms)

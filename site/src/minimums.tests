@@ -1,7 +1,10 @@
 // An emitter's minimum is a setting like any other.
 import json
-import test_tabs { BrowserTab, css, open_tab, role, wait }
-import ./pages { Way, drizzle_and_blast, enter, open_by, open_effect, saved_effect }
+import test_tabs { BrowserTab, open_tab, wait }
+import ./pages {
+  Way, add_emitter, drizzle_and_blast, drop_file, enter, hold_key, open_by, open_effect,
+  saved_effect,
+}
 
 with test_tabs
 
@@ -30,8 +33,7 @@ test "a minimum is in another tab, and outlasts a reload, and Save and Open" {
 
   tab.click("Save")
   colleague = open_tab("/", browser: "colleague")
-  colleague.add_file("saved.json", "application/json", tab.downloads()[0].body)
-  colleague.drop_files(css("main"), ["saved.json"])
+  drop_file(colleague, "saved.json", tab.downloads()[0].text())
   expect colleague.value("Keep at least") == "35" and minimums(colleague) == [35, 0]
 }
 
@@ -39,8 +41,7 @@ test "a duplicate has its emitter's minimum, and a new emitter has none" {
   tab = open_effect(drizzle_and_blast())
   enter(tab, "Keep at least", "35")
   tab.click("Duplicate emitter")
-  tab.click("Add emitter")
-  tab.click(role(:menuitem, "Twinkles"))
+  add_emitter(tab, "Twinkles")
   expect minimums(tab) == [0, 35, 35, 0]
 }
 
@@ -57,9 +58,7 @@ test "dragging a minimum to 35, or holding a key that far, is one step" {
 
     tab.pointer_up()
   } else {
-    tab.focus(slider)
-    tab.key_down("right")
-    for _ in 1..35 { tab.key_repeat("right") }
+    hold_key(tab, slider, "right", 35)
     tab.key_up("right")
   }
 

@@ -1,6 +1,6 @@
 // Helpers for the page tests.
 import json
-import test_tabs { BrowserTab, css, open_blank_tab, open_tab, wait }
+import test_tabs { BrowserTab, TestColor, css, open_blank_tab, open_tab, role, wait }
 import ./rules/effect { Effect }
 import ./rules/helpers { effect_of, plain_emitter }
 
@@ -44,10 +44,7 @@ pub fn open_by(way: Way, text: Str) -> BrowserTab {
       tab.store(:unsent, "effect", text)
       if way == :save { tab.reload() }
     }
-    :file => {
-      tab.add_file("given.json", "application/json", text.bytes)
-      tab.drop_files(css("main"), ["given.json"])
-    }
+    :file => drop_file(tab, "given.json", text)
     :shelf => {
       others = ["Newer", "Older"].map(name => json.encode(Effect { ..drizzle_and_blast(), name }))
       tab.store(:unsent, "shelf", `{"effects":[` + [others[0], text, others[1]].join(",") + "]}")
@@ -60,9 +57,39 @@ pub fn open_by(way: Way, text: Str) -> BrowserTab {
   tab
 }
 
+// `over` is the part of the page that the file lands on.
+pub fn drop_file(tab: BrowserTab, name: Str, text: Str, over: Str = "main") {
+  tab.add_file(name, "application/json", text.bytes)
+  tab.drop_files(css(over), [name])
+}
+
+// Opens a file with the Open button.
+pub fn choose_file(tab: BrowserTab, name: Str, text: Str) {
+  tab.add_file(name, "application/json", text.bytes)
+  tab.type(css("[type=file]"), name)
+}
+
+pub fn open_sample(tab: BrowserTab, name: Str) {
+  tab.click("Samples")
+  tab.click(role(:menuitem, name))
+}
+
+// The Samples menu's entries for the effects that were replaced, from the newest.
+pub fn shelf_entries(tab: BrowserTab) -> List<Text> {
+  tab.click("Samples")
+  entries = tab.texts(css("[role=menuitem]", showing: "Back to"))
+  tab.press("escape")
+  entries
+}
+
 pub fn go_back_to(tab: BrowserTab, name: Str) {
   tab.click("Samples")
   tab.click(css("[role=menuitem]", showing: "Back to “{name}”"))
+}
+
+pub fn add_emitter(tab: BrowserTab, preset: Str) {
+  tab.click("Add emitter")
+  tab.click(role(:menuitem, preset))
 }
 
 pub fn saved_effect(tab: BrowserTab) -> Effect {
@@ -73,6 +100,20 @@ pub fn saved_effect(tab: BrowserTab) -> Effect {
 pub fn enter(tab: BrowserTab, field: Str, text: Str) {
   tab.type(field, text)
   tab.press("enter")
+}
+
+// Holds a key down on a control until it has acted this many times, and doesn't let go.
+pub fn hold_key(tab: BrowserTab, control: Str, key: Str, times: Int) {
+  tab.focus(control)
+  tab.key_down(key)
+  for _ in 1..times { tab.key_repeat(key) }
+}
+
+// The colors on the "original" or the "lighter" phone, at these pixels of the game's screen.
+pub fn colors(tab: BrowserTab, phone: Str, spots: [(F64, F64)]) -> List<TestColor> {
+  canvas = css("#{phone} canvas")
+  scale = tab.bounding_box(canvas).width / 640.0
+  spots.map(((x, y)) => tab.color_at(canvas, x * scale, y * scale))
 }
 
 // The numbers alive on the two phones.

@@ -1,8 +1,8 @@
 // Reads back the pixels of every shape. A canvas remembers its colors, opacity and line width from
 // one drawing to the next, which is how one particle could change the look of another.
 import math { tau }
-import test_tabs { BrowserTab, TestColor, css }
-import ./pages { alive, enter, open_effect }
+import test_tabs { BrowserTab, TestColor }
+import ./pages { alive, colors, enter, open_effect }
 import ./rules/bake { bake }
 import ./rules/effect { Effect, Emitter, Source }
 import ./rules/helpers { effect_of, plain_burst, plain_emitter }
@@ -39,13 +39,6 @@ fn open_on_frame_30(emitters: List<Emitter>, limit: Int = 100) -> BrowserTab {
   tab = open_effect(Effect { ..effect_of(emitters), limit })
   enter(tab, "Frame", "30")
   tab
-}
-
-// The colors at these pixels of the game's screen.
-fn colors(tab: BrowserTab, phone: Str, spots: [(F64, F64)]) -> List<TestColor> {
-  canvas = css("#{phone} canvas")
-  scale = tab.bounding_box(canvas).width / 640.0
-  spots.map(((x, y)) => tab.color_at(canvas, x * scale, y * scale))
 }
 
 // A row through the subject, which is closer on one side to find thin lines, and a column down a

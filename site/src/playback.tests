@@ -1,5 +1,5 @@
 import test_tabs { BrowserTab, TestColor, css, open_blank_tab, open_tab, wait }
-import ./pages { alive, enter, open_effect, open_paused, saved_effect }
+import ./pages { alive, colors, enter, hold_key, open_effect, open_paused, saved_effect }
 import ./rules/effect { Effect }
 import ./rules/helpers { effect_of, plain_emitter }
 
@@ -9,14 +9,8 @@ fn frame(tab: BrowserTab) -> Int { tab.value("Frame").to_int() else panic("no fr
 
 // Samples both canvases on a grid.
 fn pixels(tab: BrowserTab) -> List<TestColor> {
-  var colors = List<TestColor>()
-  for canvas in [css("#original canvas"), css("#lighter canvas")] {
-    for spot in 0..60 {
-      colors.push(tab.color_at(canvas, 130.0 + 13.0 * F64(spot % 10), 40.0 + 25.0 * F64(spot / 10)))
-    }
-  }
-
-  colors
+  grid = List.filled_by(60, spot => (F64(196 + 20 * (spot % 10)), F64(60 + 38 * (spot / 10))))
+  colors(tab, "original", grid) + colors(tab, "lighter", grid)
 }
 
 test "the page opens on a moment that's too busy, beside a version that fits" {
@@ -161,9 +155,7 @@ test "any change of length has one notice if it changes a clip, and none if it d
   match each("5 s", "2 s", "1 s", "a press", "a hold") {
     "a press" => tab.press_in("Length", "up")
     "a hold" => {
-      tab.focus("Length")
-      tab.key_down("up")
-      for _ in 0..2 { tab.key_repeat("up") }
+      hold_key(tab, "Length", "up", 3)
       tab.key_up("up")
     }
     length => tab.type("Length", length)

@@ -1,6 +1,6 @@
 import json
 import test_tabs { BrowserTab, css, wait }
-import ./pages { drizzle_and_blast, open_effect }
+import ./pages { choose_file, drizzle_and_blast, open_effect }
 import ./rules/clip { Key }
 import ./rules/effect { Effect }
 import ./rules/helpers { effect_of, plain_emitter }
@@ -109,8 +109,7 @@ test "Undo, Redo or another tab leaves the same keyframe selected, or none if it
   tab = open_effect(if way == "undo" { other } else { with_three_keys() })
   if way != "another tab" {
     text = json.encode(if way == "undo" { with_three_keys() } else { other })
-    tab.add_file("next.json", "application/json", text.bytes)
-    tab.type(css("[type=file]"), "next.json")
+    choose_file(tab, "next.json", text)
     if way == "redo" { tab.click("Undo") }
   }
 

@@ -1,8 +1,11 @@
 // No effect drops off the Samples menu without a chance to keep it.
 import json
 import random
-import test_tabs { BrowserTab, css, open_blank_tab, open_tab, role, wait }
-import ./pages { drizzle_and_blast, enter, go_back_to, open_effect, saved_effect }
+import test_tabs { BrowserTab, css, open_blank_tab, open_tab, wait }
+import ./pages {
+  drizzle_and_blast, drop_file, enter, go_back_to, open_effect, open_sample, saved_effect,
+  shelf_entries,
+}
 import ./rules/effect { Effect }
 import ./rules/helpers { plain_burst }
 
@@ -10,21 +13,8 @@ with test_tabs
 
 fn named(name: Str) -> Effect { Effect { ..drizzle_and_blast(), name } }
 
-fn entries(tab: BrowserTab) -> List<Text> {
-  tab.click("Samples")
-  texts = tab.texts(css("[role=menuitem]", showing: "Back to"))
-  tab.press("escape")
-  texts
-}
-
-fn open_finale(tab: BrowserTab) {
-  tab.click("Samples")
-  tab.click(role(:menuitem, "Fireworks finale"))
-}
-
-fn drop_file(tab: BrowserTab, effect: Effect) {
-  tab.add_file("{effect.name}.json", "application/json", json.encode(effect).bytes)
-  tab.drop_files(css("h1"), ["{effect.name}.json"])
+fn drop_effect(tab: BrowserTab, effect: Effect) {
+  drop_file(tab, "{effect.name}.json", json.encode(effect), over: "h1")
 }
 
 fn losses(tab: BrowserTab) -> List<Text> { tab.texts(css(".toast", showing: "Download")) }
@@ -44,14 +34,14 @@ test "the eleventh opening names the effect that it pushes off, and offers it un
   tab = open_effect(named("My work"))
   tab.click("Save")
   for limit in 1..=10 {
-    open_finale(tab)
+    open_sample(tab, "Fireworks finale")
     enter(tab, "Particle limit", "{limit}")
   }
 
-  expect entries(tab).size == 10 and losses(tab).is_empty()
-  open_finale(tab)
+  expect shelf_entries(tab).size == 10 and losses(tab).is_empty()
+  open_sample(tab, "Fireworks finale")
   wait(1m)
-  expect entries(tab).size == 10 and losses(tab).size == 1
+  expect shelf_entries(tab).size == 10 and losses(tab).size == 1
   expect losses(tab)[0].starts_with("“My work” has dropped off the Samples menu")
 
   tab.click("Download")
@@ -59,8 +49,7 @@ test "the eleventh opening names the effect that it pushes off, and offers it un
   expect losses(tab).is_empty() and tab.downloads().size == 2
   file = tab.downloads()[1]
   expect file == tab.downloads()[0]
-  tab.add_file(file.name, "application/json", file.body)
-  tab.drop_files(css("main"), [file.name])
+  drop_file(tab, file.name, file.text())
   expect saved_effect(tab) == named("My work")
 }
 
@@ -72,12 +61,12 @@ test "each entry shows when it was replaced, in the artist's own time, also afte
   tab.visit("/")
   tab.click("Pause")
   for (limit, pause) in [("1", 7h), ("2", 5s), ("3", 0s)] {
-    open_finale(tab)
+    open_sample(tab, "Fireworks finale")
     enter(tab, "Particle limit", limit)
     wait(pause)
   }
 
-  shown = entries(tab)
+  shown = shelf_entries(tab)
   expect shown.map(it => it.replace("\u{202f}", " ")) == [
     "Back to “Fireworks finale” Mar 2, 2027, 1:00:05 AM",
     "Back to “Fireworks finale” Mar 2, 2027, 1:00:00 AM",
@@ -85,13 +74,13 @@ test "each entry shows when it was replaced, in the artist's own time, also afte
   ]
 
   tab.reload()
-  expect entries(tab) == shown
+  expect shelf_entries(tab) == shown
 }
 
 test "a list from before there were times shows each entry, and going back to one loses nothing" {
   set_time_limit(120s)
   tab = open_with_a_full_list()
-  expect entries(tab) == List.filled_by(10, place => "Back to “Old {place + 1}”")
+  expect shelf_entries(tab) == List.filled_by(10, place => "Back to “Old {place + 1}”")
   for number in reverse 1..=10 {
     go_back_to(tab, "Old {number}")
     expect saved_effect(tab) == named("Old {number}") and losses(tab).is_empty()
@@ -100,7 +89,7 @@ test "a list from before there were times shows each entry, and going back to on
 
 test "each loss has a notice of its own, which later ones don't replace, until it's closed" {
   tab = open_with_a_full_list()
-  for number in 0..5 { drop_file(tab, named("File {number}")) }
+  for number in 0..5 { drop_effect(tab, named("File {number}")) }
   wait(1m)
   expect losses(tab).size == 5
   tab.click(css(".toast:first-child [aria-label=Dismiss]"))
@@ -122,7 +111,7 @@ type Step = sample | new_file | oldest_file | oldest_entry | any_entry | rename 
 
 // The names on the list, from the newest.
 fn listed(tab: BrowserTab) -> List<Text> {
-  entries(tab).map(it => it.trim_prefix("Back to “").cut_text("”").0)
+  shelf_entries(tab).map(it => it.trim_prefix("Back to “").cut_text("”").0)
 }
 
 // Different effects have different names here.
@@ -139,9 +128,9 @@ test "whatever leaves the list, in either tab, is the open effect or can be down
     tab = if dice.below(3) > 0 { first } else { second }
     before = listed(tab)
     match step {
-      :sample => open_finale(tab)
-      :new_file => drop_file(tab, named("File {number}"))
-      :oldest_file => drop_file(tab, renamed.get(before[9]) else named(before[9]))
+      :sample => open_sample(tab, "Fireworks finale")
+      :new_file => drop_effect(tab, named("File {number}"))
+      :oldest_file => drop_effect(tab, renamed.get(before[9]) else named(before[9]))
       :oldest_entry => go_back_to(tab, before[9])
       :any_entry => go_back_to(tab, before[dice.below(10)])
       :rename => {

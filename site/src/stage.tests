@@ -1,5 +1,5 @@
 import test_tabs { BrowserTab, TestColor, css, wait }
-import ./pages { alive, enter, open_effect, saved_effect }
+import ./pages { alive, colors, enter, open_effect, saved_effect }
 import ./rules/effect { Effect, Emitter, Importance, Source }
 import ./rules/helpers { effect_of, plain_emitter, rocket_and_coins }
 
@@ -18,14 +18,9 @@ fn two_drifters() -> Effect {
   Effect { ..effect_of([drifter(0, 100, 1), drifter(1, 400, 2)]), limit: 1 }
 }
 
-// The color on a phone at this pixel of the game's screen.
-fn color(tab: BrowserTab, phone: Str, x: F64, y: F64) -> TestColor {
-  canvas = css("#{phone} canvas")
-  scale = tab.bounding_box(canvas).width / 640.0
-  tab.color_at(canvas, x * scale, y * scale)
+fn is_painted(tab: BrowserTab, phone: Str, x: F64, y: F64) -> Bool {
+  colors(tab, phone, [(x, y)])[0].a > 0
 }
-
-fn is_painted(tab: BrowserTab, phone: Str, x: F64, y: F64) -> Bool { color(tab, phone, x, y).a > 0 }
 
 test "the survivor is painted in the same place on both phones, and leaves no trail" {
   set_time_limit(120s)
@@ -37,20 +32,14 @@ test "the survivor is painted in the same place on both phones, and leaves no tr
     == [false, false, false, true]
 
   // This row crosses both of the survivor's edges, so it would show a difference of one frame.
-  for x in 430..490 {
-    expect color(tab, "lighter", F64(x), 100.0) == color(tab, "original", F64(x), 100.0)
-  }
+  row = List.filled_by(60, step => (F64(430 + step), 100.0))
+  expect colors(tab, "lighter", row) == colors(tab, "original", row)
 }
 
 // A row of pixels that the survivor drifts along, on each phone.
 fn survivor_rows(tab: BrowserTab) -> List<TestColor> {
-  scale = tab.bounding_box(css("#original canvas")).width / 640.0
-  ["original", "lighter"].flat_map(phone => {
-    List.filled_by(
-      30,
-      step => tab.color_at(css("#{phone} canvas"), F64(432 + 2 * step) * scale, 108.0 * scale),
-    )
-  })
+  row = List.filled_by(30, step => (F64(432 + 2 * step), 108.0))
+  colors(tab, "original", row) + colors(tab, "lighter", row)
 }
 
 test "a frame that's passed while playing or scrubbing looks as it does when it's jumped to" {

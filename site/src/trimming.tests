@@ -1,17 +1,12 @@
 // An effect that has too many particles opens trimmed, wherever it comes from.
 import json
-import test_tabs { BrowserTab, css, role }
-import ./pages { Way, enter, open_by, open_effect, saved_effect }
+import test_tabs { css }
+import ./pages { Way, enter, open_by, open_effect, saved_effect, shelf_entries }
 import ./rules/clip { Key }
 import ./rules/effect { Effect }
 import ./rules/helpers { effect_of, plain_burst, plain_emitter }
 
 with test_tabs
-
-fn shelved(tab: BrowserTab) -> List<Text> {
-  tab.click("Samples")
-  tab.texts(role(:menuitem)).filter(item => item.starts_with("Back to"))
-}
 
 const trimmed = "“Test” had over 30,000 particles, so its clips were trimmed to fit."
 
@@ -41,7 +36,7 @@ test "a ramp that used to fit, when it sent fewer than its line shows, isn't los
   clip = saved_effect(tab).emitters[0].clip
   expect clip.keys == emitter.clip.keys and clip.births().size == 11
   if way == :shelf {
-    expect shelved(tab) == ["Back to “Newer”", "Back to “Test”", "Back to “Older”"]
+    expect shelf_entries(tab) == ["Back to “Newer”", "Back to “Test”", "Back to “Older”"]
   }
 }
 
@@ -63,7 +58,7 @@ test "a replaced effect that no cut fits is refused, and the list keeps every en
   tab = open_by(:shelf, json.encode(rockets(180, 1200)))
   expect tab.is_visible("“Test” isn't an effect that this editor can open.")
   expect tab.value("Effect name") == "Level cleared"
-  expect shelved(tab) == ["Back to “Newer”", "Back to “Test”", "Back to “Older”"]
+  expect shelf_entries(tab) == ["Back to “Newer”", "Back to “Test”", "Back to “Older”"]
 }
 
 test "a save that no cut fits gives a sample, and its text outlasts the next edit" {

@@ -1,7 +1,7 @@
 // An edit that's been typed or slid into place counts, though it wasn't ended in the usual way.
 import json
 import test_tabs { css, open_tab, wait }
-import ./pages { drizzle_and_blast, go_back_to, open_effect, saved_effect }
+import ./pages { drizzle_and_blast, drop_file, go_back_to, open_effect, saved_effect }
 import ./rules/helpers { effect_of }
 
 with test_tabs
@@ -51,8 +51,7 @@ test "what's typed in a field goes where it was typed, however the field is left
       tab = open_tab("/")
     }
     else => {
-      tab.add_file("empty.json", "application/json", json.encode(effect_of([])).bytes)
-      tab.drop_files(css("main"), ["empty.json"])
+      drop_file(tab, "empty.json", json.encode(effect_of([])))
       wait(10ms)
       expect saved_effect(tab) == effect_of([])
       go_back_to(tab, wanted.name)

@@ -2,17 +2,13 @@
 import ./census { Census, Tally }
 import ./clip { Clip }
 import ./effect { Effect, Emitter, Limit, Seed }
-import ./helpers { Display, barred_duds, displayed, plain_burst, plain_emitter, rocket_and_coins }
-import ./helpers { rocket_coins_and_dust }
+import ./helpers {
+  Display, barred_duds, displayed, kept, plain_burst, plain_emitter, rocket_and_coins,
+  rocket_coins_and_dust,
+}
 import ./pair { Pair }
 import ./samples { Sample }
 import ./spray { Lives }
-
-// How many of each emitter's particles are in the lighter version, on one frame.
-fn kept(effect: Effect, frame: Int) -> List<Int> {
-  census = Census.of(Pair.of(effect).lighter, effect.length())
-  effect.emitters.map(emitter => census.by_emitter[emitter.id][frame])
-}
 
 fn rocket_tally(effect: Effect) -> (Int, Int, Int) {
   tally = Tally.of(Pair.of(effect).lighter, emitter: 0)
@@ -33,14 +29,14 @@ test "a dud is left out, even from quiet frames, and one spark is enough to keep
   )
 
   effect = Effect { ..rocket_and_coins(is_on), limit }
-  expect rocket_tally(effect) == tally and kept(effect, 30)[1] == 20
+  expect rocket_tally(effect) == tally and kept(effect, frame: 30)[1] == 20
 }
 
 test "a dud's room goes to others" {
   (is_on, counts) = each((false, [1, 0, 19]), (true, [0, 0, 20]))
   var effect = rocket_and_coins(is_on)
   effect.emitters.push(plain_emitter(2, end: 1, rate: 1200, importance: 1))
-  expect kept(effect, 10) == counts
+  expect kept(effect, frame: 10) == counts
 }
 
 test "a spark may lose all of its own burst" {
@@ -59,10 +55,11 @@ test "a rocket that lasts to the end never bursts, and is kept" {
 test "each emitter has its own switch, and two rockets can't count on one place" {
   var effect = rocket_and_coins(false)
   _ = effect.add(Emitter { ..effect.emitters[0], seed: each(0..5), has_no_duds: true })
-  expect kept(effect, 10) == [0, 1, 0] and kept(effect, 30) == [0, 0, 20]
+  expect kept(effect, frame: 10) == [0, 1, 0] and kept(effect, frame: 30) == [0, 0, 20]
 
   both = Effect { ..switched(effect, true), limit: 21 }
-  expect kept(both, 10)[..2].sum() == 1 and kept(both, 30)[..2] == kept(both, 10)[..2]
+  expect kept(both, frame: 10)[..2].sum() == 1
+    and kept(both, frame: 30)[..2] == kept(both, frame: 10)[..2]
 }
 
 test "a rocket doesn't lose its turn to an equal's crowd while it waits for a spark" {
@@ -87,7 +84,7 @@ test "a rocket is kept if only its briefest spark has room, whether or not it's 
   var effect = one_spark_fits(seed)
   effect.emitters[0].minimum = each(0, 1)
   effect.emitters[1].minimum = 100
-  expect kept(effect, 10) == [1, 0] and kept(effect, 30)[0] >= 1
+  expect kept(effect, frame: 10) == [1, 0] and kept(effect, frame: 30)[0] >= 1
   expect rocket_tally(effect) == rocket_tally(switched(effect, false))
 }
 
@@ -95,7 +92,7 @@ test "of the sparks that aren't held, only a stand-in takes a held particle's ro
   var effect = one_spark_fits(seed)
   effect.emitters.push(plain_emitter(2, start: 30, end: 31, rate: 1200, life: 1, importance: 1))
   for id, minimum in [1, 100, 100] { effect.emitters[id].minimum = minimum }
-  expect kept(effect, 10) == [1, 0, 0] and kept(effect, 30) == [1, 0, 19]
+  expect kept(effect, frame: 10) == [1, 0, 0] and kept(effect, frame: 30) == [1, 0, 19]
 }
 
 test "a held rocket is left out if more important held particles leave no room for a spark" {

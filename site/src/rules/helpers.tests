@@ -1,4 +1,5 @@
 // Small effects for the tests, whose particles are easy to count by hand.
+import ./census { Census }
 import ./clip { Clip, Frame, Rate }
 import ./effect { Burst, BurstSize, Effect, Emitter, EmitterId, Importance, Limit, Percent, Source }
 import ./pair { Pair }
@@ -47,6 +48,12 @@ pub fn effect_of(emitters: List<Emitter>) -> Effect {
 
 pub fn thinned(emitters: List<Emitter>, limit: Limit) -> Version {
   Pair.of(Effect { ..effect_of(emitters), limit }).lighter
+}
+
+// How many of each emitter's particles are in the lighter version, on one frame.
+pub fn kept(effect: Effect, frame: Int = 0) -> List<Int> {
+  census = Census.of(Pair.of(effect).lighter, effect.length())
+  effect.emitters.map(emitter => census.by_emitter[emitter.id][frame])
 }
 
 // Each sends 20 on frame 0 alone, which live for 60 frames. The limit is 20.

@@ -1,16 +1,10 @@
 // What minimums do to the lighter version.
 import ./census { Census }
-import ./effect { Emitter, Limit, Percent, Seed }
-import ./helpers { Sketch, coins_and_confetti, plain_burst, plain_emitter, sketched }
+import ./clip { Clip }
+import ./effect { Emitter, Limit, Seed }
+import ./helpers { Sketch, coins_and_confetti, kept, plain_burst, plain_emitter, sketched }
 import ./samples { Sample }
 import ./swarm { horizon }
-import ./clip { Clip }
-
-// How many of each emitter's particles are in the lighter version, on one frame.
-fn kept(effect: Effect, frame: Int = 0) -> List<Int> {
-  census = Census.of(Pair.of(effect).lighter, effect.length())
-  effect.emitters.map(emitter => census.by_emitter[emitter.id][frame])
-}
 
 fn needed(effect: Effect) -> Int { Census.of(Pair.of(effect).held, effect.length()).peak() }
 
