@@ -1,5 +1,5 @@
 import test_tabs { css }
-import ./pages { alive, drizzle_and_blast, enter, open_effect, saved_effect }
+import ./page_helpers { alive, drizzle_and_blast, enter, open_effect, saved_effect }
 import ./rules/spray { Lives, Speeds, Spray }
 
 with test_tabs

@@ -1,5 +1,5 @@
 import test_tabs { BrowserTab, css }
-import ./pages { alive, drizzle_and_blast, open_effect, pull, saved_effect }
+import ./page_helpers { alive, drizzle_and_blast, open_effect, pull, saved_effect }
 import ./rules/effect { Effect }
 
 with test_tabs

@@ -1,7 +1,9 @@
 // The "No duds" switch, and what the page shows of a dud that's left out.
 import json
 import test_tabs { BrowserTab, css, open_tab, wait }
-import ./pages { Way, add_emitter, alive, drop_file, enter, open_by, open_effect, saved_effect }
+import ./page_helpers {
+  Way, add_emitter, alive, drop_file, enter, open_by, open_effect, saved_effect,
+}
 import ./rules/export { Export }
 import ./rules/helpers { rocket_and_coins, rocket_coins_and_dust }
 

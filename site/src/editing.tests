@@ -1,5 +1,5 @@
 import test_tabs { BrowserTab, css, open_blank_tab, open_tab, wait }
-import ./pages { alive, drizzle_and_blast, enter, open_effect, saved_effect }
+import ./page_helpers { alive, drizzle_and_blast, enter, open_effect, saved_effect }
 import ./rules/effect { Effect }
 import ./rules/helpers { effect_of, plain_burst, plain_emitter }
 

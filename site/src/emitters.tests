@@ -1,5 +1,5 @@
 import test_tabs { BrowserTab, css }
-import ./pages { add_emitter, alive, drizzle_and_blast, enter, open_effect, saved_effect }
+import ./page_helpers { add_emitter, alive, drizzle_and_blast, enter, open_effect, saved_effect }
 
 with test_tabs
 

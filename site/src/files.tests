@@ -1,6 +1,6 @@
 import json
 import test_tabs { css, open_tab }
-import ./pages {
+import ./page_helpers {
   alive, choose_file, drizzle_and_blast, drop_file, enter, open_effect, open_sample, saved_effect,
 }
 import ./rules/clip { Clip, Key }

@@ -1,5 +1,5 @@
 import test_tabs { BrowserTab, css }
-import ./pages { alive, drizzle_and_blast, enter, open_effect, place_in }
+import ./page_helpers { alive, drizzle_and_blast, enter, open_effect, place_in }
 import ./rules/helpers { effect_of }
 
 with test_tabs

@@ -1,5 +1,5 @@
 import test_tabs { BrowserTab, css }
-import ./pages { alive, drizzle_and_blast, enter, open_effect, place_in, pull, saved_effect }
+import ./page_helpers { alive, drizzle_and_blast, enter, open_effect, place_in, pull, saved_effect }
 import ./rules/clip { Clip, Key }
 
 with test_tabs

@@ -1,5 +1,5 @@
 import test_tabs { css }
-import ./pages { drizzle_and_blast, open_effect, open_paused, saved_effect }
+import ./page_helpers { drizzle_and_blast, open_effect, open_paused, saved_effect }
 
 with test_tabs
 

@@ -1,7 +1,7 @@
 // An emitter's minimum is a setting like any other.
 import json
 import test_tabs { BrowserTab, open_tab, wait }
-import ./pages {
+import ./page_helpers {
   Way, add_emitter, drizzle_and_blast, drop_file, enter, hold_key, open_by, open_effect,
   saved_effect,
 }

@@ -2,7 +2,7 @@
 // one drawing to the next, which is how one particle could change the look of another.
 import math { tau }
 import test_tabs { BrowserTab, TestColor }
-import ./pages { alive, colors, enter, open_effect }
+import ./page_helpers { alive, colors, enter, open_effect }
 import ./rules/bake { bake }
 import ./rules/effect { Effect, Emitter, Source }
 import ./rules/helpers { effect_of, plain_burst, plain_emitter }

@@ -1,5 +1,5 @@
 import test_tabs { BrowserTab, TestColor, css, open_blank_tab, open_tab, wait }
-import ./pages { alive, colors, enter, hold_key, open_effect, open_paused, saved_effect }
+import ./page_helpers { alive, colors, enter, hold_key, open_effect, open_paused, saved_effect }
 import ./rules/effect { Effect }
 import ./rules/helpers { effect_of, plain_emitter }
 

@@ -1,6 +1,6 @@
 // Scrolling the page never changes the effect.
 import test_tabs { BoundingBox, BrowserTab, css, wait }
-import ./pages { enter, open_on_a_phone, saved_effect }
+import ./page_helpers { enter, open_on_a_phone, saved_effect }
 import ./rules/samples { Sample }
 
 with test_tabs

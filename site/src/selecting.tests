@@ -1,6 +1,6 @@
 import json
 import test_tabs { BrowserTab, css, wait }
-import ./pages { choose_file, drizzle_and_blast, open_effect }
+import ./page_helpers { choose_file, drizzle_and_blast, open_effect }
 import ./rules/clip { Key }
 import ./rules/effect { Effect }
 import ./rules/helpers { effect_of, plain_emitter }

@@ -2,7 +2,7 @@
 import json
 import random
 import test_tabs { BrowserTab, css, open_blank_tab, open_tab, wait }
-import ./pages {
+import ./page_helpers {
   drizzle_and_blast, drop_file, enter, go_back_to, open_effect, open_sample, saved_effect,
   shelf_entries,
 }

@@ -1,7 +1,9 @@
 // What the page shows about the minimums, and about the emitters that are short of them.
 import json
 import test_tabs { BrowserTab, css }
-import ./pages { alive, drizzle_and_blast, enter, open_effect, open_paused, place_in, saved_effect }
+import ./page_helpers {
+  alive, drizzle_and_blast, enter, open_effect, open_paused, place_in, saved_effect,
+}
 import ./rules/effect { Effect, Emitter }
 import ./rules/export { Export }
 import ./rules/helpers { coins_and_confetti, effect_of, plain_emitter }

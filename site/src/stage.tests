@@ -1,5 +1,5 @@
 import test_tabs { BrowserTab, TestColor, css, wait }
-import ./pages { alive, colors, enter, open_effect, saved_effect }
+import ./page_helpers { alive, colors, enter, open_effect, saved_effect }
 import ./rules/effect { Effect, Emitter, Importance, Source }
 import ./rules/helpers { effect_of, plain_emitter, rocket_and_coins }
 

@@ -1,7 +1,7 @@
 // An edit that's been typed or slid into place counts, though it wasn't ended in the usual way.
 import json
 import test_tabs { css, open_tab, wait }
-import ./pages { drizzle_and_blast, drop_file, go_back_to, open_effect, saved_effect }
+import ./page_helpers { drizzle_and_blast, drop_file, go_back_to, open_effect, saved_effect }
 import ./rules/helpers { effect_of }
 
 with test_tabs

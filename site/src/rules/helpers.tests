@@ -160,7 +160,8 @@ pub fn displayed(display: Display) -> Effect {
   effect
 }
 
-// The duds of the emitters whose switch is on, from the ticket's words.
+// The duds of the emitters whose switch is on, worked out slowly. A dud is one of an emitter's own
+// particles that bursts before the effect ends, and is kept with none of that burst.
 pub fn barred_duds(particles: [Particle], is_kept: [Bool], effect: Effect) -> List<Int> {
   var has_a_spark = List.filled(particles.size, false)
   for id, particle in particles {

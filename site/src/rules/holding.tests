@@ -1,3 +1,4 @@
+// Which particles a minimum holds. minimums.tests has what that does to the lighter version.
 import ./bake { bake }
 import ./effect { BurstSize, Emitter, Seed }
 import ./helpers {
@@ -43,7 +44,8 @@ test "a burst is held all around its ring, along with its rocket" (seed: Seed) {
   for sixth in is_held[1..].chunks(10) { expect 2 <= sixth.count(it => it) <= 5 }
 }
 
-// The ticket's words, worked out slowly: every minimum is met, and every parent is there.
+// Whether holding these would do, worked out slowly: every minimum is met on every frame, and every
+// held particle's parent is held.
 fn would_do(particles: [Particle], is_held: [Bool], effect: Effect) -> Bool {
   for id, particle in particles {
     if is_held[id] and particle.parent is some(parent) and not is_held[parent] { return false }

@@ -21,7 +21,7 @@ data Finger {
 var fingers: List<Finger> = []
 var is_page_moving = false
 
-task hold_sliders_still {
+task keep_sliders_still {
   window.on_touchstart(event => land(event), capture: true)
   window.on_input(event => withhold(event), capture: true)
   window.on_touchmove(event => for touch in event.changed_touches { follow(touch) }, capture: true)

@@ -13,10 +13,12 @@ const slack = 3.0
 pub data Area { selector: Text, across: Int = 0, up: Int = 0, beyond: Int = 0 }
 
 data Axis { origin: F64, units_a_pixel: F64, has_moved: Bool = false }
-data Hold { pointer: Int, x: Axis, y: Axis, beyond: Int }
 
-// There's one hold for the whole page, so a second finger takes over from the first.
-var hold: Hold? = none
+// A drag that's under way, from where its pointer was pressed.
+data Dragging { pointer: Int, x: Axis, y: Axis, beyond: Int }
+
+// There's one drag for the whole page, so a second finger takes over from the first.
+var dragging: Dragging? = none
 
 fn Axis.follow(edit self, position: F64) -> Int {
   if (position - @origin).abs() >= slack { @has_moved = true }
@@ -44,7 +46,7 @@ fn grab(grip: Grip, area: Area, event: PointerEvent) {
   box = page.rect(area.selector) else return
   select(grip)
   editor.begin_drag()
-  @hold = Hold {
+  @dragging = Dragging {
     pointer: event.id,
     x: Axis { origin: event.client_x, units_a_pixel: F64(area.across) / box.width },
     y: Axis { origin: event.client_y, units_a_pixel: -F64(area.up) / box.height },
@@ -53,18 +55,18 @@ fn grab(grip: Grip, area: Area, event: PointerEvent) {
 }
 
 fn follow(grip: Grip, event: PointerEvent) {
-  edit held = @hold else return
-  if held.pointer != event.id { return }
-  (right, up) = (held.x.follow(event.client_x), held.y.follow(event.client_y))
+  edit drag = @dragging else return
+  if drag.pointer != event.id { return }
+  (right, up) = (drag.x.follow(event.client_x), drag.y.follow(event.client_y))
 
   // Pulling down starts from where the handle is drawn, so that it stays under the pointer.
-  rise = if up < 0 { up - held.beyond } else { up }
+  rise = if up < 0 { up - drag.beyond } else { up }
   editor.drag(effect => pull(edit effect, grip, right, rise))
 }
 
 fn let_go(event: PointerEvent, is_canceled: Bool) {
-  if @hold?.pointer != event.id { return }
-  @hold = none
+  if @dragging?.pointer != event.id { return }
+  @dragging = none
   if is_canceled { editor.cancel_drag() } else { editor.commit() }
 }
 

@@ -53,7 +53,7 @@ pub view Timeline() {
 
 // Pressing or dragging anywhere on its children moves the playhead there.
 view Scrubber(children: view()) {
-  var is_held = false
+  var is_pressed = false
 
   fn follow(event: PointerEvent) {
     playhead.seek(
@@ -64,12 +64,12 @@ view Scrubber(children: view()) {
   <div
     id="scrubber"
     on.pointerdown={
-      @is_held = event.button == 0
-      if @is_held { follow(event) }
+      @is_pressed = event.button == 0
+      if @is_pressed { follow(event) }
     }
-    on.pointermove={if @is_held { follow(event) }}
-    on.pointerup={@is_held = false}
-    on.pointercancel={@is_held = false}
+    on.pointermove={if @is_pressed { follow(event) }}
+    on.pointerup={@is_pressed = false}
+    on.pointercancel={@is_pressed = false}
   >
     children()
   </div>

@@ -1,7 +1,7 @@
 // Nothing that an artist makes should be lost.
 import json
 import test_tabs { TabStorageArea, css, open_blank_tab, open_tab, wait }
-import ./pages {
+import ./page_helpers {
   choose_file, drizzle_and_blast, drop_file, enter, go_back_to, open_effect, open_sample,
   saved_effect,
 }

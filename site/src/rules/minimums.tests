@@ -1,8 +1,10 @@
 // What minimums do to the lighter version.
+import ./bake { bake }
 import ./census { Census }
 import ./clip { Clip }
-import ./effect { Emitter, Limit, Seed }
+import ./effect { Effect, Emitter, Limit, Seed }
 import ./helpers { Sketch, coins_and_confetti, kept, plain_burst, plain_emitter, sketched }
+import ./pair { Pair }
 import ./samples { Sample }
 import ./swarm { horizon }
 

@@ -1,6 +1,6 @@
 // From pressing an arrow key to letting it go is one step to undo.
 import test_tabs { BrowserTab, open_tab, wait }
-import ./pages { drizzle_and_blast, hold_key, open_effect, saved_effect }
+import ./page_helpers { drizzle_and_blast, hold_key, open_effect, saved_effect }
 import ./rules/effect { Effect }
 import ./rules/helpers { plain_burst }
 

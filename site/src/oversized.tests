@@ -1,7 +1,7 @@
 // An effect that has too many particles opens trimmed, wherever it comes from.
 import json
 import test_tabs { css }
-import ./pages { Way, enter, open_by, open_effect, saved_effect, shelf_entries }
+import ./page_helpers { Way, enter, open_by, open_effect, saved_effect, shelf_entries }
 import ./rules/clip { Key }
 import ./rules/effect { Effect }
 import ./rules/helpers { effect_of, plain_burst, plain_emitter }
