@@ -58,33 +58,6 @@ test "a burst only offers colors once it has stopped keeping its parent's" {
   expect drizzle.bursts[0].spray.palette == :rose and drizzle.spray.palette == :gold
 }
 
-test "an edit that would make too many particles is refused, and says why" {
-  tab = open_effect(drizzle_and_blast())
-  tab.click("Bursts")
-  tab.click("Burst on death")
-  tab.click("Make those burst too")
-  enter(tab, css("#burst-1 [aria-label=Count]"), "60")
-  expect tab.value(css("#burst-1 [aria-label=Count]")) == "4"
-  expect tab.has_text(css(".toast"), "over 30,000 particles")
-}
-
-test "a slider that's dragged past what fits keeps the last value that did" {
-  tab = open_effect(drizzle_and_blast())
-  tab.click("Bursts")
-  tab.click("Burst on death")
-  tab.click("Make those burst too")
-  slider = css("#burst-1 [aria-label='Count slider']")
-  width = tab.bounding_box(slider).width
-  tab.point_at(slider, 12.0, 8.0)
-  tab.pointer_down()
-  tab.point_at(slider, width / 2.0, 8.0)
-  halfway = tab.value(slider)
-  tab.point_at(slider, width - 1.0, 8.0)
-  tab.pointer_up()
-  expect halfway != "4" and tab.value(slider) == halfway
-  expect "{saved_effect(tab).emitters[0].bursts[0].count}" == halfway
-}
-
 test "an end of a life that's typed past the other takes it along, in one step" {
   var effect = drizzle_and_blast()
   effect.emitters[0].spray.life = Lives { low: 40, high: 60 }

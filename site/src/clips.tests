@@ -101,3 +101,12 @@ test "the limit line stays under the pointer wherever it starts, and a click lea
   pull(tab, "Limit line", 0, pixels_up: -40.0)
   expect tab.bounding_box("Limit line").y.is_near(before + 40.0, 1.0)
 }
+
+test "a touch that the browser takes over leaves the clip where it was" {
+  tab = open_effect(drizzle_and_blast())
+  tab.finger_down("Drizzle clip", 100.0, 15.0)
+  tab.finger_move("Drizzle clip", 160.0, 15.0)
+  expect tab.value("Starts at") != "0"
+  tab.cancel_touch()
+  expect tab.value("Starts at") == "0" and saved_effect(tab) == drizzle_and_blast()
+}

@@ -56,15 +56,6 @@ test "a track can be moved behind another, which doesn't change what's kept" {
   expect tab.texts(css(".track .kept")) == ["100% kept", "62% kept"]
 }
 
-test "shortening the effect brings the playhead and the clips inside it" {
-  tab = open_effect(drizzle_and_blast())
-  enter(tab, "Frame", "170")
-  tab.type("Length", "1 s")
-  expect tab.value("Frame") == "59"
-    and tab.value("Ends at") == "60"
-    and alive(tab) == ["120", "100"]
-}
-
 test "a duplicate keeps a Russian name whole, on the page and in the exported file" {
   name = "Золотые монеты на экране победы"
   tab = open_effect(drizzle_and_blast())

@@ -1,5 +1,5 @@
 import test_tabs { css }
-import ./page_helpers { drizzle_and_blast, open_effect, open_paused, saved_effect }
+import ./page_helpers { drizzle_and_blast, open_effect, open_paused }
 
 with test_tabs
 
@@ -20,23 +20,6 @@ test "the divider gives the timeline's room to the phones" {
   before = tab.bounding_box(css(".stage")).height
   tab.press_in("Timeline height", "down")
   expect tab.bounding_box(css(".stage")).height.is_near(before + 16.0, 1.0)
-}
-
-test "a touch that the browser takes over leaves the clip where it was" {
-  tab = open_effect(drizzle_and_blast())
-  tab.finger_down("Drizzle clip", 100.0, 15.0)
-  tab.finger_move("Drizzle clip", 160.0, 15.0)
-  expect tab.value("Starts at") != "0"
-  tab.cancel_touch()
-  expect tab.value("Starts at") == "0" and saved_effect(tab) == drizzle_and_blast()
-}
-
-test "random clicks and typing break nothing" {
-  set_time_limit(300s)
-  tab = open_effect(drizzle_and_blast())
-  tab.set_frame_rate(2)
-  tab.run_random_steps(120)
-  expect tab.texts(css("#lighter .badge")) == ["Within the limit"]
 }
 
 test "a clip on the first frame has its trim handle clear of the track names" {

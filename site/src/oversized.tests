@@ -1,7 +1,10 @@
-// An effect that has too many particles opens trimmed, wherever it comes from.
+// An effect that has too many particles opens trimmed, wherever it comes from, and an edit that
+// would make too many is refused.
 import json
 import test_tabs { css }
-import ./page_helpers { Way, enter, open_by, open_effect, saved_effect, shelf_entries }
+import ./page_helpers {
+  Way, alive, drizzle_and_blast, enter, open_by, open_effect, saved_effect, shelf_entries,
+}
 import ./rules/clip { Key }
 import ./rules/effect { Effect }
 import ./rules/helpers { effect_of, plain_burst, plain_emitter }
@@ -67,4 +70,40 @@ test "a save that no cut fits gives a sample, and its text outlasts the next edi
   expect tab.is_visible("Your saved effect couldn't be read, so this is a sample.")
   enter(tab, "Particle limit", "70")
   expect tab.stored(:unsent, "effect.unread") == text
+}
+
+test "an edit that would make too many particles is refused, and says why" {
+  tab = open_effect(drizzle_and_blast())
+  tab.click("Bursts")
+  tab.click("Burst on death")
+  tab.click("Make those burst too")
+  enter(tab, css("#burst-1 [aria-label=Count]"), "60")
+  expect tab.value(css("#burst-1 [aria-label=Count]")) == "4"
+  expect tab.has_text(css(".toast"), "over 30,000 particles")
+}
+
+test "a slider that's dragged past what fits keeps the last value that did" {
+  tab = open_effect(drizzle_and_blast())
+  tab.click("Bursts")
+  tab.click("Burst on death")
+  tab.click("Make those burst too")
+  slider = css("#burst-1 [aria-label='Count slider']")
+  width = tab.bounding_box(slider).width
+  tab.point_at(slider, 12.0, 8.0)
+  tab.pointer_down()
+  tab.point_at(slider, width / 2.0, 8.0)
+  halfway = tab.value(slider)
+  tab.point_at(slider, width - 1.0, 8.0)
+  tab.pointer_up()
+  expect halfway != "4" and tab.value(slider) == halfway
+  expect "{saved_effect(tab).emitters[0].bursts[0].count}" == halfway
+}
+
+test "the largest effect can be edited, and its lighter version still fits" {
+  set_time_limit(120s)
+  rockets = plain_emitter(0, rate: 1000, life: 60, bursts: [plain_burst(29, 240)])
+  tab = open_effect(Effect { ..effect_of([rockets]), seconds: 10 })
+  expect alive(tab) == ["29,000", "100"]
+  enter(tab, "Particle limit", "5000")
+  expect alive(tab) == ["29,000", "5,000"]
 }

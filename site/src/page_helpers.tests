@@ -97,6 +97,10 @@ pub fn saved_effect(tab: BrowserTab) -> Effect {
   json.try_decode<Effect>(text) else panic("nothing is saved")
 }
 
+pub fn clip_ends(tab: BrowserTab) -> List<Int> {
+  saved_effect(tab).emitters.map(it => Int(it.clip.end))
+}
+
 pub fn enter(tab: BrowserTab, field: Str, text: Str) {
   tab.type(field, text)
   tab.press("enter")

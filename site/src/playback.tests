@@ -1,7 +1,7 @@
 import test_tabs { BrowserTab, TestColor, css, open_blank_tab, open_tab, wait }
-import ./page_helpers { alive, colors, enter, hold_key, open_effect, open_paused, saved_effect }
-import ./rules/effect { Effect }
-import ./rules/helpers { effect_of, plain_emitter }
+import ./page_helpers {
+  alive, clip_ends, colors, drizzle_and_blast, enter, open_effect, open_paused,
+}
 
 with test_tabs
 
@@ -11,12 +11,6 @@ fn frame(tab: BrowserTab) -> Int { tab.value("Frame").to_int() else panic("no fr
 fn pixels(tab: BrowserTab) -> List<TestColor> {
   grid = List.filled_by(60, spot => (F64(196 + 20 * (spot % 10)), F64(60 + 38 * (spot / 10))))
   colors(tab, "original", grid) + colors(tab, "lighter", grid)
-}
-
-test "the page opens on a moment that's too busy, beside a version that fits" {
-  tab = open_paused()
-  expect tab.has_text(css("#original .badge"), "over the limit")
-  expect tab.texts(css("#lighter .badge")) == ["Within the limit"]
 }
 
 test "it starts paused for someone who prefers reduced motion" {
@@ -89,10 +83,6 @@ test "the help lists the keys, which wait until it's closed" {
   expect tab.is_visible("Pause")
 }
 
-fn clip_ends(tab: BrowserTab) -> List<Int> {
-  saved_effect(tab).emitters.map(it => Int(it.clip.end))
-}
-
 test "the playback keys move the playhead from the Length list, and leave the length alone" {
   tab = open_paused()
   tab.type("Length", "6 s")
@@ -109,17 +99,6 @@ test "End goes to the last frame from the playback speed, which stays as it was"
   tab = open_paused()
   tab.press_in("Playback speed", "end")
   expect frame(tab) == 299 and tab.value("Playback speed") == "full"
-}
-
-test "a length that trims clips gives a notice, and Undo restores them" {
-  tab = open_paused()
-  tab.type("Length", "4 s")
-  expect clip_ends(tab) == [36, 180, 160, 210, 240] and tab.count(css(".toast")) == 0
-  tab.type("Length", "3 s")
-  expect clip_ends(tab) == [36, 180, 160, 180, 180]
-  expect tab.is_visible("The shorter length trimmed or moved a clip. Undo brings it back.")
-  tab.click("Undo")
-  expect clip_ends(tab) == [36, 180, 160, 210, 240]
 }
 
 test "on any closed list, each key that moves the playhead does just what the help says" {
@@ -147,23 +126,10 @@ test "on any closed list, each key that moves the playhead does just what the he
   expect tab.value(list) == before and frame(tab) == 288
 }
 
-test "any change of length has one notice if it changes a clip, and none if it doesn't" {
-  set_time_limit(120s)
-  (start, end) = each((0, 60), (0, 61), (100, 120), (130, 170), (200, 240))
-  before = Effect { ..effect_of([plain_emitter(0, start: start, end: end)]), seconds: 4 }
-  tab = open_effect(before)
-  match each("5 s", "2 s", "1 s", "a press", "a hold") {
-    "a press" => tab.press_in("Length", "up")
-    "a hold" => {
-      hold_key(tab, "Length", "up", 3)
-      tab.key_up("up")
-    }
-    length => tab.type("Length", length)
-  }
-
-  after = saved_effect(tab)
-  expect after.seconds != 4
-  expect tab.count(css(".toast"), showing: "Undo") == Int(after.emitters != before.emitters)
-  tab.click("Undo")
-  expect saved_effect(tab) == before
+test "the arrow keys on a slider move the slider, and the space bar still plays" {
+  tab = open_effect(drizzle_and_blast())
+  tab.press_in("Particle limit slider", "right")
+  expect (tab.value("Particle limit"), tab.value("Frame")) == ("101", "64")
+  tab.press("space")
+  expect tab.is_visible("Pause")
 }

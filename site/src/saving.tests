@@ -1,10 +1,7 @@
-// Nothing that an artist makes should be lost.
+// The copy of the effect that's saved in the browser.
 import json
-import test_tabs { TabStorageArea, css, open_blank_tab, open_tab, wait }
-import ./page_helpers {
-  choose_file, drizzle_and_blast, drop_file, enter, go_back_to, open_effect, open_sample,
-  saved_effect,
-}
+import test_tabs { TabStorageArea, css, open_blank_tab, wait }
+import ./page_helpers { alive, drizzle_and_blast, enter, open_effect, saved_effect }
 import ./rules/effect { Effect }
 
 with test_tabs
@@ -26,6 +23,13 @@ test "an effect that an earlier version of the page saved is opened, and gives w
   expect tab.value("Particle limit") == "70" and tab.count(css(".track")) == 2
 }
 
+test "a damaged save gives a sample, and says so" {
+  tab = open_blank_tab()
+  tab.store(:local, "effect", `{"name":"Cut of`)
+  tab.visit("/")
+  expect tab.is_visible("Your saved effect couldn't be read, so this is a sample.")
+}
+
 test "a damaged save is reported, unless it's an earlier version's and there's a newer one" {
   tab = open_effect(drizzle_and_blast())
   enter(tab, "Particle limit", "70")
@@ -33,40 +37,6 @@ test "a damaged save is reported, unless it's an earlier version's and there's a
   tab.store(area, "effect", `{"name":"Cut of`)
   tab.reload()
   expect tab.count(css(".toast"), showing: "couldn't be read") == notices
-}
-
-test "an effect isn't lost by looking at a sample and then reloading" {
-  tab = open_effect(drizzle_and_blast())
-  open_sample(tab, "Sweetheart bonus")
-  tab.reload()
-  go_back_to(tab, "Test")
-  expect saved_effect(tab) == drizzle_and_blast()
-}
-
-test "an effect can be had back however it was replaced, in whichever tab, and whatever came next" {
-  set_time_limit(120s)
-  tab = open_effect(drizzle_and_blast())
-  enter(tab, "Effect name", "Mine")
-  mine = saved_effect(tab)
-
-  replacer = if each("this tab", "another tab") == "this tab" { tab } else { open_tab("/") }
-  theirs = json.encode(drizzle_and_blast())
-  match each("a sample", "Open", "a drop") {
-    "a sample" => open_sample(replacer, "Blank effect")
-    "Open" => choose_file(replacer, "theirs.json", theirs)
-    else => drop_file(replacer, "theirs.json", theirs)
-  }
-
-  if each(false, true) {
-    enter(replacer, "Effect name", "Second")
-    open_sample(replacer, "Blank effect")
-  }
-
-  wait(10ms)
-  if each(false, true) { tab.reload() }
-  expect tab.value("Effect name") != "Mine"
-  go_back_to(tab, "Mine")
-  expect saved_effect(tab) == mine
 }
 
 test "an effect stays on the page when its saved copy is erased or damaged" {
@@ -77,4 +47,32 @@ test "an effect stays on the page when its saved copy is erased or damaged" {
   expect tab.value("Effect name") == "Mine" and tab.is_enabled("Undo")
   enter(tab, "Particle limit", "70")
   expect saved_effect(tab) == Effect { ..drizzle_and_blast(), name: "Mine", limit: 70 }
+}
+
+test "changes and their undoing outlast a reload" {
+  tab = open_effect(drizzle_and_blast())
+  enter(tab, "Particle limit", "70")
+  enter(tab, "Particle limit", "80")
+  tab.click("Undo")
+  tab.reload()
+  expect tab.value("Particle limit") == "70"
+}
+
+test "a change that's redone outlasts a reload" {
+  tab = open_effect(drizzle_and_blast())
+  enter(tab, "Particle limit", "70")
+  tab.click("Undo")
+  tab.click("Redo")
+  tab.reload()
+  expect tab.value("Particle limit") == "70"
+}
+
+test "editing goes on when there's no room to save" {
+  tab = open_effect(drizzle_and_blast())
+  tab.set_storage_full(true)
+  enter(tab, "Particle limit", "7")
+  enter(tab, "Particle limit", "1000")
+  expect alive(tab) == ["120", "120"]
+  tab.click("Undo")
+  expect alive(tab) == ["120", "7"]
 }

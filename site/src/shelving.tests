@@ -1,10 +1,10 @@
-// No effect drops off the Samples menu without a chance to keep it.
+// The Samples menu keeps the effects that were replaced, and offers any that drops off it.
 import json
 import random
 import test_tabs { BrowserTab, css, open_blank_tab, open_tab, wait }
 import ./page_helpers {
-  drizzle_and_blast, drop_file, enter, go_back_to, open_effect, open_sample, saved_effect,
-  shelf_entries,
+  choose_file, drizzle_and_blast, drop_file, enter, go_back_to, open_effect, open_sample,
+  saved_effect, shelf_entries,
 }
 import ./rules/effect { Effect }
 import ./rules/helpers { plain_burst }
@@ -150,4 +150,38 @@ test "whatever leaves the list, in either tab, is the open effect or can be down
       expect tab.downloads().last()?.text() == json.encode(renamed.get(name) else named(name))
     }
   }
+}
+
+test "an effect isn't lost by looking at a sample and then reloading" {
+  tab = open_effect(drizzle_and_blast())
+  open_sample(tab, "Sweetheart bonus")
+  tab.reload()
+  go_back_to(tab, "Test")
+  expect saved_effect(tab) == drizzle_and_blast()
+}
+
+test "an effect can be had back however it was replaced, in whichever tab, and whatever came next" {
+  set_time_limit(120s)
+  tab = open_effect(drizzle_and_blast())
+  enter(tab, "Effect name", "Mine")
+  mine = saved_effect(tab)
+
+  replacer = if each("this tab", "another tab") == "this tab" { tab } else { open_tab("/") }
+  theirs = json.encode(drizzle_and_blast())
+  match each("a sample", "Open", "a drop") {
+    "a sample" => open_sample(replacer, "Blank effect")
+    "Open" => choose_file(replacer, "theirs.json", theirs)
+    else => drop_file(replacer, "theirs.json", theirs)
+  }
+
+  if each(false, true) {
+    enter(replacer, "Effect name", "Second")
+    open_sample(replacer, "Blank effect")
+  }
+
+  wait(10ms)
+  if each(false, true) { tab.reload() }
+  expect tab.value("Effect name") != "Mine"
+  go_back_to(tab, "Mine")
+  expect saved_effect(tab) == mine
 }
