@@ -1,7 +1,8 @@
 import json
 import test_tabs { css, open_tab }
 import ./page_helpers {
-  alive, choose_file, drizzle_and_blast, drop_file, enter, open_effect, open_sample, saved_effect,
+  alive, choose_file, drizzle_and_blast, drop_file, enter, open_effect, open_paused, open_sample,
+  saved_effect, shelf_entries,
 }
 import ./rules/clip { Clip, Key }
 import ./rules/effect { Effect }
@@ -131,4 +132,33 @@ test "a muted emitter is left out of the export, and of its report" {
   tab.click("Download JSON")
   particles = json.decode<Export>(tab.downloads()[0].body).particles
   expect particles.size == 120 and particles.all(it => it.emitter == "Drizzle")
+}
+
+test "an effect with no name is downloaded as Sparkle, and listed as Unnamed" {
+  tab = open_paused()
+  enter(tab, "Effect name", "")
+  for button in ["Save", "Export", "Download JSON", "Close"] { tab.click(button) }
+  expect tab.downloads().map(it => it.name) == ["Sparkle.effect.json", "Sparkle.lighter.json"]
+  open_sample(tab, "Blank effect")
+  expect shelf_entries(tab)[0].starts_with("Back to “Unnamed” Mar 1, 2027, ")
+}
+
+test "a download's name leaves out the spaces around the effect's" {
+  tab = open_paused()
+  enter(tab, "Effect name", "  Big win ")
+  tab.click("Save")
+  expect tab.downloads()[0].name == "Big win.effect.json"
+}
+
+test "an exported file is refused, and so is a good effect's that's over a million bytes" {
+  set_time_limit(120s)
+  tab = open_paused()
+  for button in ["Export", "Download JSON", "Close"] { tab.click(button) }
+  exported = tab.downloads()[0]
+  padded = json.encode(drizzle_and_blast()) + " ".repeat(1_000_000)
+  for (name, text) in [(exported.name, exported.text()), ("padded.json", padded)] {
+    drop_file(tab, name, text)
+    expect tab.is_visible("{name} isn't an effect that this editor can open.")
+    expect tab.value("Effect name") == "Level cleared" and tab.is_disabled("Undo")
+  }
 }

@@ -1,5 +1,5 @@
 import test_tabs { css }
-import ./page_helpers { alive, drizzle_and_blast, enter, open_effect, saved_effect }
+import ./page_helpers { alive, drizzle_and_blast, enter, open_effect, open_paused, saved_effect }
 import ./rules/effect { Source }
 
 with test_tabs
@@ -51,4 +51,37 @@ test "each of the source's settings changes its own part of the selected emitter
     == Source { x: 1, y: 2, width: 3, height: 4, direction: 5, spread: 6 }
   expect saved.emitters[1].seed != before.emitters[1].seed
     and saved.emitters[0] == before.emitters[0]
+}
+
+test "a number that's typed out of range stops at its setting's end" {
+  set_time_limit(120s)
+  tab = open_paused()
+  tab.click("Select Coin fountain")
+  for (topic, field, least, most) in [
+    ("Particle", "Size", 2, 40),
+    ("Particle", "Gravity", -400, 1200),
+    ("Particle", "Drag", 0, 80),
+    ("Particle", "Sway", 0, 40),
+    ("Particle", "Most speed, in pixels a second", 0, 900),
+    ("Source", "Across", 0, 640),
+    ("Source", "Width", 0, 640),
+    ("Source", "Down", 0, 360),
+    ("Source", "Height", 0, 360),
+    ("Source", "Spread", 0, 360),
+    ("Source", "Direction", -180, 180),
+  ] {
+    tab.click(topic)
+    for (typed, wanted) in [("-99999", least), ("99999", most)] {
+      enter(tab, field, typed)
+      expect tab.value(field) == "{wanted}"
+    }
+  }
+
+  tab.click("Select Fireworks")
+  tab.click("Bursts")
+  count = css("#burst-1 [aria-label=Count]")
+  for (typed, wanted) in [("999", "60"), ("0", "1")] {
+    enter(tab, count, typed)
+    expect tab.value(count) == wanted
+  }
 }

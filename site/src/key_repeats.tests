@@ -1,6 +1,6 @@
 // From pressing an arrow key to letting it go is one step to undo.
 import test_tabs { BrowserTab, open_tab, wait }
-import ./page_helpers { drizzle_and_blast, hold_key, open_effect, saved_effect }
+import ./page_helpers { drizzle_and_blast, hold_key, open_effect, open_paused, saved_effect }
 import ./rules/effect { Effect }
 import ./rules/helpers { plain_burst }
 
@@ -24,6 +24,15 @@ test "holding Right on the limit's slider is one step" {
   tab.key_up("right")
   tab.click("Undo")
   expect tab.value("Particle limit") == "100"
+}
+
+test "holding Page Down on the limit's slider is one step" {
+  tab = open_paused()
+  hold_key(tab, "Particle limit slider", "pagedown", 3)
+  tab.key_up("pagedown")
+  expect tab.value("Particle limit") == "260"
+  tab.click("Undo")
+  expect tab.value("Particle limit") == "500" and tab.is_disabled("Undo")
 }
 
 test "two presses are two steps" {

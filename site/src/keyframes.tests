@@ -1,5 +1,7 @@
 import test_tabs { BrowserTab, css }
-import ./page_helpers { alive, drizzle_and_blast, enter, open_effect, place_in, pull, saved_effect }
+import ./page_helpers {
+  alive, drizzle_and_blast, enter, open_effect, open_paused, place_in, pull, saved_effect,
+}
 import ./rules/clip { Clip, Key }
 
 with test_tabs
@@ -79,4 +81,19 @@ test "after a new keyframe is undone, Delete removes no other" {
   expect tab.count(css(".chosen")) == 0
   tab.press("delete")
   expect drizzle_keys(tab) == [(0, 60), (100, 60)]
+}
+
+test "a clip takes 32 keyframes, and says so when it's given another" {
+  set_time_limit(120s)
+  tab = open_paused()
+  tab.click("Select Twinkles")
+  expect tab.count(css(".key")) == 1 and tab.value("Frame of keyframe 1") == "20"
+  for frame in 21..=52 {
+    expect tab.count(css(".toast")) == 0
+    enter(tab, "Frame", "{frame}")
+    tab.click("Add a keyframe at the playhead")
+  }
+
+  expect tab.count(css(".key")) == 32 and tab.value("Frame of keyframe 32") == "51"
+  expect tab.is_visible("A clip can have up to 32 keyframes.")
 }

@@ -35,6 +35,15 @@ test "it plays by itself, at 60 frames a second in either direction, and loops" 
   expect 288 <= frame(tab) <= 290
 }
 
+test "at a quarter of the speed, it plays 30 frames in two seconds" {
+  tab = open_paused()
+  tab.click("First frame")
+  tab.type("Playback speed", "¼×")
+  tab.click("Play")
+  wait(2s)
+  expect 29 <= frame(tab) <= 31
+}
+
 test "the buttons and the keys step, and stop at the ends" {
   tab = open_paused()
   busiest = frame(tab)

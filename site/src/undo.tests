@@ -1,6 +1,6 @@
 // Which edits make one step to undo. key_repeats.tests has the keys that are held down.
 import test_tabs { BrowserTab, open_tab, wait }
-import ./page_helpers { alive, drizzle_and_blast, enter, open_effect, saved_effect }
+import ./page_helpers { alive, drizzle_and_blast, enter, open_effect, open_paused, saved_effect }
 
 with test_tabs
 
@@ -35,4 +35,12 @@ test "two tabs edit one effect, and neither can undo the other's work" {
   second.click("Undo")
   wait(10ms)
   expect first.value("Particle limit") == "70"
+}
+
+test "Undo keeps 200 steps" {
+  set_time_limit(240s)
+  tab = open_paused()
+  for limit in 1..=205 { enter(tab, "Particle limit", "{limit}") }
+  for _ in 0..200 { tab.click("Undo") }
+  expect tab.value("Particle limit") == "5" and tab.is_disabled("Undo")
 }
