@@ -1,5 +1,5 @@
-import test_tabs { BrowserTab, TestColor, css, wait }
-import ./page_helpers { alive, colors, enter, open_effect, saved_effect }
+import test_tabs { BrowserTab, TestColor, becomes_true, css, wait }
+import ./page_helpers { alive, colors, enter, open_effect, open_paused, saved_effect }
 import ./rules/effect { Effect, Emitter, Importance, Source }
 import ./rules/helpers { effect_of, plain_emitter, rocket_and_coins }
 
@@ -109,4 +109,17 @@ test "dragging the pin moves the source, which stops at the screen's edge" {
   tab.pointer_up()
   source = saved_effect(tab).emitters[0].source
   expect (source.x, source.y) == (260, 0)
+}
+
+test "the source's outline shows while its tab is open, or the pointer is over its phone" {
+  tab = open_paused()
+  outline = css(".source-mark rect")
+  tab.click("Select Twinkles")
+  tab.click("Source")
+  expect becomes_true(1s, () => tab.is_visible(outline))
+  tab.click("Timing")
+  expect becomes_true(1s, () => not tab.is_visible(outline))
+  expect tab.is_visible("Source of Twinkles")
+  tab.point_at(css("#original .screen"), 20.0, 20.0)
+  expect becomes_true(1s, () => tab.is_visible(outline))
 }

@@ -1,8 +1,16 @@
-// Which emitter, and which of its keyframes, is being worked on.
+// Which emitter is being worked on, and which of its keyframes and tabs of settings.
 import browser
 import ../rules/effect { Effect, Emitter, EmitterId }
 import ./editor
 
+pub table Topic | label: Str {
+  timing    | "Timing"
+  source    | "Source"
+  particle  | "Particle"
+  bursts    | "Bursts"
+}
+
+pub var topic = Topic.timing
 var chosen: EmitterId? = none
 var chosen_key: Int? = none
 
@@ -17,6 +25,8 @@ pub fn choose(emitter_id: EmitterId, key: Int? = none) {
   @chosen = emitter_id
   @chosen_key = key
 }
+
+pub fn choose_topic(wanted: Topic) { @topic = wanted }
 
 pub fn clear() {
   @chosen = none

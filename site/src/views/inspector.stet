@@ -5,23 +5,14 @@ import ../rules/effect { Emitter, Importance }
 import ../state/emitters
 import ../state/playhead
 import ../state/preview
-import ../state/selection
+import ../state/selection { Topic }
 import ./bursts_panel { BurstsPanel }
 import ./controls { IconButton, Setting }
 import ./source_panel { SourcePanel }
 import ./spray_panel { SprayPanel }
 import ./timing_panel { TimingPanel }
 
-table Topic | label: Str {
-  timing    | "Timing"
-  source    | "Source"
-  particle  | "Particle"
-  bursts    | "Bursts"
-}
-
 pub view Inspector() {
-  var topic = Topic.timing
-
   <aside class="inspector" aria-label="Selected emitter">
     if selection.emitter is some(emitter) {
       <div class="contents" key={emitter.id} style.--hue={emitter.spray.palette.main}>
@@ -32,13 +23,13 @@ pub view Inspector() {
           id="topics"
           aria-label="Settings"
           items={Topic.all}
-          selected={@topic}
-          on.select={@topic = value}
+          selected={selection.topic}
+          on.select={selection.choose_topic(value)}
         >
           view label(item) { {item.label} }
         </tabs.Tabs>
         <tabs.Panel id="topics" class="settings">
-          match @topic {
+          match selection.topic {
             :timing => <TimingPanel clip={emitter.clip}/>
             :source => <SourcePanel source={emitter.source}/>
             :particle => <SprayPanel spray={emitter.spray} generation={0}/>

@@ -1,9 +1,15 @@
 .source-mark { position: absolute; inset: 0; }
 
 /* The outline would get in the way of comparing the phones, so it only shows when it's wanted. */
-svg { width: 100%; height: 100%; opacity: 0; transition: opacity 0.15s; }
-.source-mark:is(:hover, :focus-within) svg,
-html:has(:global(#source-settings)) svg { opacity: 1; }
+svg {
+  width: 100%;
+  height: 100%;
+  opacity: 0;
+  visibility: hidden;
+  transition: opacity 0.15s, visibility 0.15s;
+}
+
+.source-mark:is(:hover, :focus-within, .is-being-edited) svg { opacity: 1; visibility: visible; }
 rect, path { fill: none; stroke: white; stroke-width: 1.2; stroke-dasharray: 4 3; }
 path { fill: rgb(255 255 255 / 0.12); }
 

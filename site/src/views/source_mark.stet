@@ -1,6 +1,7 @@
 // Shows where the selected emitter is on the game's screen, and lets it be dragged about.
 import ../rules/effect { Emitter, Source, screen_height, screen_width }
 import ../rules/grips { Grip }
+import ../state/selection
 import ./chart { percent }
 import ./handle { Area, Handle }
 
@@ -26,7 +27,7 @@ fn wedge(source: Source) -> Text {
 pub view SourceMark(emitter: Emitter) {
   live source = emitter.source
 
-  <div class="source-mark" style.--hue={emitter.spray.palette.main}>
+  <div class="source-mark" class.is-being-edited={selection.topic == :source} style.--hue={emitter.spray.palette.main}>
     <svg viewBox="0 0 {screen_width} {screen_height}" aria-hidden="true">
       <rect
         x={@source.x - @source.width / 2}

@@ -40,7 +40,7 @@ pub view SourcePanel(source: Source) {
     most={screen_height}
     on.adjust={adjust(it => it.height = value)}
   />
-  <p id="source-settings" class="hint">
+  <p class="hint">
     "Particles start in this box, on a screen of 640 by 360 pixels. "
     "You can drag its pin on the original phone."
   </p>
