@@ -2,6 +2,7 @@
 // part of it and leaves the rest as it was, and moving it takes its keyframes along.
 import json { Json }
 import ./area { area_before, area_never_shrinks, area_on_ramp, parts_up_to }
+import ./bounds { Bounds }
 
 pub const frames_per_second = 60
 pub const max_frames = 600
@@ -16,7 +17,8 @@ pub type Frame = Int where 0 <= it <= max_frames
 pub type KeyFrame = Int where earliest_key <= it <= latest_key
 
 // This is in particles a second.
-pub type Rate = Int where 0 <= it <= max_rate
+pub const rate_bounds = Bounds { least: 0, most: max_rate }
+pub type Rate = Int where rate_bounds.least <= it <= rate_bounds.most
 
 pub data Key is Json { frame: KeyFrame, rate: Rate }
 

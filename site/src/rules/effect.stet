@@ -1,5 +1,6 @@
 // An effect is the document that an artist edits.
 import json { Json }
+import ./bounds { Bounds }
 import ./clip { Clip, frames_per_second }
 import ./spray { Spray }
 
@@ -8,25 +9,43 @@ pub const screen_height = 360
 pub const max_emitters = 8
 pub const max_bursts = 2
 pub const max_limit = 5000
+pub const max_name_length = 40
+pub const seed_count = 1_000_000
 
 // Every particle is worked out again at each edit, and more than this would make editing sluggish.
 pub const max_particles = 30_000
 
-pub type Seconds = Int where 1 <= it <= 10
-pub type Limit = Int where 0 <= it <= max_limit
-pub type Importance = Int where 1 <= it <= 5
-pub type Percent = Int where 0 <= it <= 100
-pub type BurstSize = Int where 1 <= it <= 60
-pub type Seed = Int where 0 <= it <= 999_999
 pub type EmitterId = Int where 0 <= it < max_emitters
-pub type Name = Text where it.char_count() <= 40, "A name can have up to 40 characters."
+pub type Seed = Int where 0 <= it < seed_count
+pub type Name = Text where it.char_count() <= max_name_length
 
-pub type Across = Int where 0 <= it <= screen_width
-pub type Down = Int where 0 <= it <= screen_height
+pub const seconds_bounds = Bounds { least: 1, most: 10 }
+pub type Seconds = Int where seconds_bounds.least <= it <= seconds_bounds.most
+
+pub const limit_bounds = Bounds { least: 0, most: max_limit }
+pub type Limit = Int where limit_bounds.least <= it <= limit_bounds.most
+
+pub const importance_bounds = Bounds { least: 1, most: 5 }
+pub type Importance = Int where importance_bounds.least <= it <= importance_bounds.most
+
+pub const percent_bounds = Bounds { least: 0, most: 100 }
+pub type Percent = Int where percent_bounds.least <= it <= percent_bounds.most
+
+pub const burst_size_bounds = Bounds { least: 1, most: 60 }
+pub type BurstSize = Int where burst_size_bounds.least <= it <= burst_size_bounds.most
+
+pub const across_bounds = Bounds { least: 0, most: screen_width }
+pub type Across = Int where across_bounds.least <= it <= across_bounds.most
+
+pub const down_bounds = Bounds { least: 0, most: screen_height }
+pub type Down = Int where down_bounds.least <= it <= down_bounds.most
 
 // These are in degrees. A direction of 0 is straight up, and 90 is to the right.
-pub type Direction = Int where -180 <= it <= 180
-pub type Spread = Int where 0 <= it <= 360
+pub const direction_bounds = Bounds { least: -180, most: 180 }
+pub type Direction = Int where direction_bounds.least <= it <= direction_bounds.most
+
+pub const spread_bounds = Bounds { least: 0, most: 360 }
+pub type Spread = Int where spread_bounds.least <= it <= spread_bounds.most
 
 // Particles start anywhere in a box that's centered on x and y.
 pub data Source is Json {
@@ -129,7 +148,7 @@ fn Effect.unused_name(self, wanted: Name) -> Name {
   while @emitters.any(emitter => emitter.name == name) {
     number += 1
     ending = " {number}"
-    name = "{wanted.first_chars(40 - ending.size)}{ending}"
+    name = "{wanted.first_chars(max_name_length - ending.size)}{ending}"
   }
 
   name

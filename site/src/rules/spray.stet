@@ -1,5 +1,6 @@
 // A spray says how particles look and move. Emitters have one, and so do their bursts.
 import json { Json }
+import ./bounds { Bounds }
 
 pub table Shape | label: Str {
   coin          | "Coin"
@@ -30,17 +31,26 @@ Palette is Json
 pub fn Palette.colors(self) -> List<Literal> { [@main, @second, @third, @fourth] }
 
 // Lengths are in pixels of the game's screen, and speeds in pixels a second.
-pub type Diameter = Int where 2 <= it <= 40
-pub type Speed = Int where 0 <= it <= 900
-pub type Gravity = Int where -400 <= it <= 1200
-pub type Sway = Int where 0 <= it <= 40
+pub const diameter_bounds = Bounds { least: 2, most: 40 }
+pub type Diameter = Int where diameter_bounds.least <= it <= diameter_bounds.most
+
+pub const speed_bounds = Bounds { least: 0, most: 900 }
+pub type Speed = Int where speed_bounds.least <= it <= speed_bounds.most
+
+pub const gravity_bounds = Bounds { least: -400, most: 1200 }
+pub type Gravity = Int where gravity_bounds.least <= it <= gravity_bounds.most
+
+pub const sway_bounds = Bounds { least: 0, most: 40 }
+pub type Sway = Int where sway_bounds.least <= it <= sway_bounds.most
 
 // This is in tenths. At 10, a particle that isn't falling loses 63% of its speed each second.
-pub type Drag = Int where 0 <= it <= 80
+pub const drag_bounds = Bounds { least: 0, most: 80 }
+pub type Drag = Int where drag_bounds.least <= it <= drag_bounds.most
 
 // A life is counted in frames.
 pub const max_life = 240
-pub type Life = Int where 1 <= it <= max_life
+pub const life_bounds = Bounds { least: 1, most: max_life }
+pub type Life = Int where life_bounds.least <= it <= life_bounds.most
 
 // Each particle has its own speed and life, from somewhere between the two ends.
 pub data Speeds is Json { low: Speed, high: Speed } where low <= high

@@ -1,7 +1,7 @@
-// Adds, removes and rearranges emitters.
+// Adds, shuffles, removes and rearranges emitters.
 import extra/sortable { Move }
 import widgets/toasts
-import ../rules/effect { Emitter, EmitterId, max_emitters }
+import ../rules/effect { Emitter, EmitterId, Seed, max_emitters, seed_count }
 import ../rules/presets { Preset }
 import ./editor
 import ./playhead
@@ -26,11 +26,18 @@ fn insert(model: Emitter) {
     return toasts.show("An effect can have up to {max_emitters} emitters.")
   }
 
-  seed = Random.below(1_000_000)
+  seed = new_seed()
   var added: EmitterId? = none
   editor.change(effect => added = effect.add(Emitter { ..model, seed }))
   if added is some(id) and editor.current.emitter(id) is not none { selection.choose(id) }
 }
+
+pub fn shuffle_selected() {
+  seed = new_seed()
+  selection.change(it => it.seed = seed)
+}
+
+fn new_seed() -> Seed { Random.below(seed_count) }
 
 pub fn remove_selected() {
   id = selection.id else return

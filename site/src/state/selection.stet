@@ -4,10 +4,10 @@ import ../rules/effect { Effect, Emitter, EmitterId }
 import ./editor
 
 pub table Topic | label: Str {
-  timing    | "Timing"
-  source    | "Source"
-  particle  | "Particle"
-  bursts    | "Bursts"
+  timing        | "Timing"
+  source        | "Source"
+  particle      | "Particle"
+  bursts        | "Bursts"
 }
 
 pub var topic = Topic.timing

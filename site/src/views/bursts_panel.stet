@@ -1,6 +1,6 @@
 // What the selected emitter's particles turn into when they die.
 import icons { Icon }
-import ../rules/effect { Burst, Emitter, family_size, max_bursts }
+import ../rules/effect { Burst, Emitter, burst_size_bounds, family_size, max_bursts }
 import ../rules/presets { burst_from }
 import ../state/selection
 import ./controls { IconButton, Setting }
@@ -60,8 +60,7 @@ view BurstSettings(burst: Burst, position: Int) {
     <Setting
       label="Count"
       amount={burst.count}
-      least={1}
-      most={60}
+      bounds={burst_size_bounds}
       on.adjust={selection.adjust(it => it.bursts[position].count = value)}
     />
     <label>

@@ -1,6 +1,7 @@
 // Small controls that several parts of the page use.
 import icons { Icon }
 import widgets/range_slider { Range }
+import ../rules/bounds { Bounds }
 import ../state/editor
 
 pub view IconButton(label: Str, icon: icons.Drawing, keys: Str? = none, ...button) {
@@ -17,15 +18,15 @@ pub view IconButton(label: Str, icon: icons.Drawing, keys: Str? = none, ...butto
 }
 
 // Typing a number makes one change to the effect, and one that's out of range stops at the end.
-pub view NumberField(label: Str, amount: Int, least: Int, most: Int, on.adjust: Int) {
+pub view NumberField(label: Str, amount: Int, bounds: Bounds, on.adjust: Int) {
   <input
     type="number"
     aria-label={label}
-    min={least}
-    max={most}
+    min={bounds.least}
+    max={bounds.most}
     value={amount}
     on.change={
-      on.adjust(value.clamp(least, most))
+      on.adjust(value.clamp(bounds.least, bounds.most))
       editor.commit_unless_held()
     }
   />
@@ -33,12 +34,12 @@ pub view NumberField(label: Str, amount: Int, least: Int, most: Int, on.adjust: 
 
 // A whole drag of the thumb makes one change to the effect. If its last value was refused or its
 // touch was interrupted, the browser may send no change event, so the pointer's end commits too.
-pub view Slider(label: Str, amount: Int, least: Int, most: Int, on.adjust: Int) {
+pub view Slider(label: Str, amount: Int, bounds: Bounds, on.adjust: Int) {
   <input
     type="range"
     aria-label="{label} slider"
-    min={least}
-    max={most}
+    min={bounds.least}
+    max={bounds.most}
     value={amount}
     on.input={on.adjust(value)}
     on.change={editor.commit_unless_held()}
@@ -48,24 +49,11 @@ pub view Slider(label: Str, amount: Int, least: Int, most: Int, on.adjust: Int) 
 }
 
 // A row of the inspector, with a slider to explore by and a number to be exact with.
-pub view Setting(
-  label: Str,
-  amount: Int,
-  least: Int,
-  most: Int,
-  unit: Str? = none,
-  on.adjust: Int,
-) {
+pub view Setting(label: Str, amount: Int, bounds: Bounds, unit: Str? = none, on.adjust: Int) {
   <div class="setting">
     <span>{label}</span>
-    <Slider label={label} amount={amount} least={least} most={most} on.adjust={on.adjust(value)}/>
-    <NumberField
-      label={label}
-      amount={amount}
-      least={least}
-      most={most}
-      on.adjust={on.adjust(value)}
-    />
+    <Slider label={label} amount={amount} bounds={bounds} on.adjust={on.adjust(value)}/>
+    <NumberField label={label} amount={amount} bounds={bounds} on.adjust={on.adjust(value)}/>
     if unit is some(symbol) { <span class="muted">{symbol}</span> }
   </div>
 }
@@ -76,8 +64,7 @@ pub view RangeSetting(
   label: Str,
   low: Int,
   high: Int,
-  least: Int,
-  most: Int,
+  bounds: Bounds,
   unit: Str,
   on.adjust: Range,
 ) {
@@ -95,8 +82,8 @@ pub view RangeSetting(
       aria-label={label}
       low_label="Least {label.lower_ascii()}"
       high_label="Most {label.lower_ascii()}"
-      min={least}
-      max={most}
+      min={bounds.least}
+      max={bounds.most}
       value={edit @range}
       on.input={on.adjust(@range)}
       on.change={editor.commit_unless_held()}
@@ -106,16 +93,14 @@ pub view RangeSetting(
       <NumberField
         label="Least {label.lower_ascii()}, in {unit}"
         amount={low}
-        least={least}
-        most={most}
+        bounds={bounds}
         on.adjust={on.adjust(Range { low: value, high: max(high, value) })}
       />
       "to"
       <NumberField
         label="Most {label.lower_ascii()}, in {unit}"
         amount={high}
-        least={least}
-        most={most}
+        bounds={bounds}
         on.adjust={on.adjust(Range { low: min(low, value), high: value })}
       />
       <span class="unit">{unit}</span>

@@ -1,7 +1,7 @@
 // The panel that edits the selected emitter.
 import icons
 import widgets/tabs
-import ../rules/effect { Emitter, Importance }
+import ../rules/effect { Emitter, Importance, importance_bounds, max_name_length, percent_bounds }
 import ../state/emitters
 import ../state/playhead
 import ../state/preview
@@ -47,7 +47,7 @@ view Heading(emitter: Emitter) {
   <div class="heading">
     <input
       aria-label="Emitter name"
-      maxlength="40"
+      maxlength={max_name_length}
       value={emitter.name}
       on.change={selection.change(it => it.name = copy value)}
     />
@@ -66,7 +66,7 @@ view ImportancePicker(chosen: Importance) {
     <div class="importance">
       <strong>"Importance"</strong>
       <div class="segmented" role="group" aria-label="Importance">
-        for level in 1..=5 {
+        for level in importance_bounds.least..=importance_bounds.most {
           <button
             aria-label="Importance {level}"
             aria-pressed={level == chosen}
@@ -77,7 +77,10 @@ view ImportancePicker(chosen: Importance) {
         }
       </div>
     </div>
-    <p class="hint">"In a crowd, 1 is thinned first and 5 last. Equals share."</p>
+    <p class="hint">
+      "In a crowd, {importance_bounds.least} is thinned first and {importance_bounds.most} last. "
+      "Equals share."
+    </p>
   </div>
 }
 
@@ -89,8 +92,7 @@ view Minimum(emitter: Emitter) {
     <Setting
       label="Keep at least"
       amount={emitter.minimum}
-      least={0}
-      most={100}
+      bounds={percent_bounds}
       unit="%"
       on.adjust={selection.adjust(it => it.minimum = value)}
     />

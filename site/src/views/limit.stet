@@ -1,5 +1,6 @@
 // Sets the most particles that the lighter version may have alive at once.
-import ../rules/effect { Limit, max_limit }
+import ../rules/bounds { Bounds }
+import ../rules/effect { Limit, limit_bounds, max_limit }
 import ../state/editor
 import ../state/preview
 import ./controls { NumberField, Slider }
@@ -15,15 +16,13 @@ pub view LimitControl() {
     <Slider
       label="Particle limit"
       amount={preview.limit}
-      least={0}
-      most={@slider_end}
+      bounds={Bounds { ..limit_bounds, most: @slider_end }}
       on.adjust={set_limit(value)}
     />
     <NumberField
       label="Particle limit"
       amount={preview.limit}
-      least={0}
-      most={max_limit}
+      bounds={limit_bounds}
       on.adjust={set_limit(value)}
     />
   </div>

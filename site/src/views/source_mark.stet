@@ -27,7 +27,11 @@ fn wedge(source: Source) -> Text {
 pub view SourceMark(emitter: Emitter) {
   live source = emitter.source
 
-  <div class="source-mark" class.is-being-edited={selection.topic == :source} style.--hue={emitter.spray.palette.main}>
+  <div
+    class="source-mark"
+    class.is-being-edited={selection.topic == :source}
+    style.--hue={emitter.spray.palette.main}
+  >
     <svg viewBox="0 0 {screen_width} {screen_height}" aria-hidden="true">
       <rect
         x={@source.x - @source.width / 2}

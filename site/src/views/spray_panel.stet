@@ -1,6 +1,9 @@
 // How one generation of the selected emitter's particles looks and moves.
 import icons { Icon }
-import ../rules/spray { Lives, Palette, Shape, Speeds, Spray, max_life }
+import ../rules/spray {
+  Lives, Palette, Shape, Speeds, Spray, diameter_bounds, drag_bounds, gravity_bounds, life_bounds,
+  speed_bounds, sway_bounds,
+}
 import ../state/editor
 import ../state/selection
 import ./controls { RangeSetting, Setting }
@@ -46,16 +49,14 @@ pub view SprayPanel(spray: Spray, generation: Int, has_own_color: Bool = true) {
   <Setting
     label="Size"
     amount={spray.size}
-    least={2}
-    most={40}
+    bounds={diameter_bounds}
     on.adjust={adjust(it => it.size = value)}
   />
   <RangeSetting
     label="Life"
     low={spray.life.low}
     high={spray.life.high}
-    least={1}
-    most={max_life}
+    bounds={life_bounds}
     unit="frames"
     on.adjust={adjust(it => it.life = Lives { low: value.low, high: value.high })}
   />
@@ -63,30 +64,26 @@ pub view SprayPanel(spray: Spray, generation: Int, has_own_color: Bool = true) {
     label="Speed"
     low={spray.speed.low}
     high={spray.speed.high}
-    least={0}
-    most={900}
+    bounds={speed_bounds}
     unit="pixels a second"
     on.adjust={adjust(it => it.speed = Speeds { low: value.low, high: value.high })}
   />
   <Setting
     label="Gravity"
     amount={spray.gravity}
-    least={-400}
-    most={1200}
+    bounds={gravity_bounds}
     on.adjust={adjust(it => it.gravity = value)}
   />
   <Setting
     label="Drag"
     amount={spray.drag}
-    least={0}
-    most={80}
+    bounds={drag_bounds}
     on.adjust={adjust(it => it.drag = value)}
   />
   <Setting
     label="Sway"
     amount={spray.sway}
-    least={0}
-    most={40}
+    bounds={sway_bounds}
     on.adjust={adjust(it => it.sway = value)}
   />
   if generation == 0 {

@@ -1,6 +1,7 @@
 // The selected emitter's clip and keyframes, as exact numbers.
 import icons { Icon }
-import ../rules/clip { Clip, Key, max_rate }
+import ../rules/bounds { Bounds }
+import ../rules/clip { Clip, Key, rate_bounds }
 import ../state/keyframes
 import ../state/playhead
 import ../state/preview
@@ -8,21 +9,19 @@ import ../state/selection
 import ./controls { IconButton, NumberField, Setting }
 
 pub view TimingPanel(clip: Clip) {
-  live length = preview.length
+  live timeline = Bounds { least: 0, most: preview.length }
 
   <Setting
     label="Starts at"
     amount={clip.start}
-    least={0}
-    most={@length}
+    bounds={@timeline}
     on.adjust={selection.adjust(it => it.clip.trim_start(value))}
   />
   <Setting
     label="Ends at"
     amount={clip.end}
-    least={0}
-    most={@length}
-    on.adjust={selection.adjust(it => it.clip.trim_end(value, @length))}
+    bounds={@timeline}
+    on.adjust={selection.adjust(it => it.clip.trim_end(value, preview.length))}
   />
   <p class="hint">
     "These are frames, at 60 a second. Trimming never changes the particles that are left."
@@ -54,16 +53,14 @@ view KeyRow(position: Int, point: Key, is_trimmed: Bool, is_alone: Bool) {
     <NumberField
       label="Rate of keyframe {position + 1}"
       amount={point.rate}
-      least={0}
-      most={max_rate}
+      bounds={rate_bounds}
       on.adjust={move_to(point.frame, value)}
     />
     <span>"a second, at"</span>
     <NumberField
       label="Frame of keyframe {position + 1}"
       amount={point.frame}
-      least={min(point.frame, 0)}
-      most={max(point.frame, preview.length)}
+      bounds={Bounds { least: min(point.frame, 0), most: max(point.frame, preview.length) }}
       on.adjust={move_to(value, point.rate)}
     />
     <IconButton

@@ -4,7 +4,7 @@ import locale
 import uploads
 import widgets/menus
 import widgets/toasts
-import ../rules/effect { Seconds }
+import ../rules/effect { Seconds, max_name_length, seconds_bounds }
 import ../rules/presets { Preset }
 import ../rules/samples { Sample }
 import ../rules/shelf { Shelved }
@@ -37,7 +37,7 @@ pub view Toolbar() {
     <input
       class="title"
       aria-label="Effect name"
-      maxlength="40"
+      maxlength={max_name_length}
       value={editor.current.name}
       on.change={editor.change(it => it.name = copy value)}
     />
@@ -83,7 +83,9 @@ view LengthPicker() {
     value={editor.current.seconds}
     on.change={set_length(value)}
   >
-    for seconds in 1..=10 { <option value="{seconds}">"{seconds} s"</option> }
+    for seconds in seconds_bounds.least..=seconds_bounds.most {
+      <option value="{seconds}">"{seconds} s"</option>
+    }
   </select>
 }
 

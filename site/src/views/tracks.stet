@@ -2,7 +2,7 @@
 import icons
 import extra/sortable { Sortable }
 import ../rules/census { Tally }
-import ../rules/effect { Emitter }
+import ../rules/effect { Emitter, importance_bounds }
 import ../state/editor
 import ../state/emitters
 import ../state/preview
@@ -65,8 +65,12 @@ view Standing(emitter: Emitter) {
   live is_short = not preview.short_spans(emitter).is_empty()
 
   <small>
-    <span class="pips" role="img" aria-label="Importance {emitter.importance} of 5">
-      for pip in 1..=5 { <i class.lit={pip <= emitter.importance}></i> }
+    <span
+      class="pips"
+      role="img"
+      aria-label="Importance {emitter.importance} of {importance_bounds.most}"
+    >
+      for pip in 1..=importance_bounds.most { <i class.lit={pip <= emitter.importance}></i> }
     </span>
     <span class="kept" class.cut={@tally.kept < @tally.total()}>
       if emitter.is_muted { "Muted" } else { "{@tally.percent_kept()}% kept" }
