@@ -1,10 +1,9 @@
 import browser
-import widgets/shortcuts
 import widgets/toasts
 import widgets/tooltips
-import ./state/commands
 import ./state/editor
 import ./state/files
+import ./state/keyboard
 import ./state/touch  // This is imported for its task.
 import ./views/inspector { Inspector }
 import ./views/limit { LimitControl }
@@ -12,29 +11,6 @@ import ./views/stage { Stage }
 import ./views/timeline { Timeline }
 import ./views/toolbar { Toolbar }
 import ./views/transport { Transport }
-
-var listener = shortcuts.Listener()
-
-fn press_key(event: KeyEvent) {
-  if is_for_its_target(event) { return }
-
-  // A list counts as a text field, but while it's closed, it only needs Up and Down to step.
-  is_on_a_list = moves_the_playhead(event.key) and is_on(event, "select:not(:is(:open))")
-  key = KeyEvent { ..event, in_text_field: event.in_text_field and not is_on_a_list }
-  if @listener.press(key, commands.all) is some(order) { commands.run(order) }
-}
-
-// Some controls have their own use for a key, which comes before the page's.
-fn is_for_its_target(event: KeyEvent) -> Bool {
-  if moves_the_playhead(event.key) { return is_on(event, "input, [role=tab]") }
-  event.key == " " and is_on(event, "[type=checkbox], [role=menuitem], .tracks > li > button")
-}
-
-fn moves_the_playhead(key: Str) -> Bool { key is "ArrowLeft" | "ArrowRight" | "Home" | "End" }
-
-fn is_on(event: KeyEvent, selector: Str) -> Bool {
-  browser.event_of(event.handle)?.target?.as<Element>()?.matches(selector) else false
-}
 
 // A field only reports what was typed in it when it loses the focus.
 fn finish_typing() {
@@ -80,7 +56,7 @@ fn steps_a_control(key: Str) -> Bool { key.starts_with("Arrow") or key is "PageU
 view Page() {
   <main
     class="app dark"
-    on.keydown={press_key(event)}
+    on.keydown={keyboard.press(event)}
     on.drop={for file in event.files { files.open_file(file) }}
   >
     <Toolbar/>

@@ -48,3 +48,11 @@ test "any change of length has one notice if it changes a clip, and none if it d
   tab.click("Undo")
   expect saved_effect(tab) == before
 }
+
+// In Chromium, Page Up goes back three entries of a list.
+test "Page Up and typing a digit change the length" {
+  (key, seconds) = each(("pageup", "2"), ("3", "3"))
+  tab = open_paused()
+  tab.press_in("Length", key)
+  expect tab.value("Length") == seconds and tab.count(css(".toast"), showing: "Undo") == 1
+}
