@@ -8,6 +8,7 @@ import ../rules/export
 import ../rules/fitting { fitted }
 import ../rules/shelf { Shelf }
 import ./editor
+import ./history
 import ./playhead
 import ./preview
 import ./selection
@@ -44,7 +45,7 @@ fn open_or_refuse(original: Effect, name: Str) {
   selection.clear()
   playhead.start_over()
   toasts.show("Opened “{opened.name}”. Undo or the Samples menu brings back what was here.")
-  editor.say_if_trimmed(original)
+  history.say_if_trimmed(original)
   for effect in pushed_off {
     if effect != opened { offer(effect) }
   }

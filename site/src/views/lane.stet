@@ -3,7 +3,7 @@ import ../rules/census { Span }
 import ../rules/clip { Clip, Key, max_rate }
 import ../rules/effect { Emitter }
 import ../rules/grips { Grip }
-import ../state/editor
+import ../state/history
 import ../state/keyframes
 import ../state/preview
 import ../state/selection
@@ -15,7 +15,7 @@ fn highest_rate(clip: Clip) -> Int { clip.keys.map(key => key.rate).max() else 0
 // The rate at the top of a clip. It doesn't fall during a drag, or the highest keyframe would seem
 // stuck there.
 fn top_rate(emitter: Emitter) -> Int {
-  before = editor.committed.emitter(emitter.id) else return max_rate
+  before = history.committed.emitter(emitter.id) else return max_rate
   max(max(highest_rate(before.clip) * 5 / 4, highest_rate(emitter.clip)), 10)
 }
 

@@ -3,14 +3,14 @@ import icons { Icon }
 import locale
 import uploads
 import widgets/menus
-import widgets/toasts
-import ../rules/effect { Seconds, max_name_length, seconds_bounds }
+import ../rules/effect { max_name_length, seconds_bounds }
 import ../rules/presets { Preset }
 import ../rules/samples { Sample }
 import ../rules/shelf { Shelved }
 import ../state/editor
 import ../state/emitters
 import ../state/files
+import ../state/length
 import ./controls { IconButton }
 import ./export_dialog { ExportDialog }
 import ./help { Help }
@@ -61,27 +61,15 @@ view AddMenu() {
   </menus.Menu>
 }
 
-// A held key may pass through several lengths in one step, which gets one notice.
-fn set_length(seconds: Seconds) {
-  were_clips_whole = editor.current.emitters == editor.committed.emitters
-  editor.adjust(it => it.set_seconds(seconds))
-  if were_clips_whole and editor.current.emitters != editor.committed.emitters {
-    toasts.show(
-      "The shorter length trimmed or moved a clip. Undo brings it back.",
-      kind: :warning,
-      duration: 10s,
-    )
-  }
-
-  editor.commit_unless_held()
-}
-
 view LengthPicker() {
   <select
     aria-label="Length"
     data-tip="The effect's length"
     value={editor.current.seconds}
-    on.change={set_length(value)}
+    on.change={
+      length.adjust(value)
+      editor.commit_unless_held()
+    }
   >
     for seconds in seconds_bounds.least..=seconds_bounds.most {
       <option value="{seconds}">"{seconds} s"</option>
