@@ -52,15 +52,15 @@ fn find_chosen_key(before: Effect, after: Effect) -> Int? {
   now.clip.find_key(was.clip, try @chosen_key)
 }
 
-// Changes the selected emitter in the draft.
+// These are the editor's `adjust` and `change`, for the selected emitter.
 pub fn adjust(make_change: fn(edit Emitter)) {
-  wanted = @id else return
-  editor.adjust(effect => if edit effect.emitter(wanted) is some(found) { make_change(edit found) })
+  editor.adjust(effect => apply(edit effect, make_change))
 }
 
-// Changes the selected emitter, as a step of its own.
 pub fn change(make_change: fn(edit Emitter)) {
-  editor.commit()
-  adjust(make_change)
-  editor.commit()
+  editor.change(effect => apply(edit effect, make_change))
+}
+
+fn apply(edit effect: Effect, make_change: fn(edit Emitter)) {
+  if edit effect.emitter(@id else return) is some(found) { make_change(edit found) }
 }

@@ -82,7 +82,7 @@ action tap(slider: HTMLInputElement, value: Text) {
 
   slider.value = value
   _ = await slider.dispatch_event(Event("input", bubbles: true))
-  editor.commit()
+  editor.report(:pointer_gone)
 }
 
 fn forget(touch: Touch) { @fingers.retain(it => it.id != touch.identifier) }

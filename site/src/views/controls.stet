@@ -1,4 +1,5 @@
-// Small controls that several parts of the page use.
+// Small controls that several parts of the page use. Those with `on.adjust` report to the editor
+// themselves, so that handler only has to `adjust` the effect.
 import icons { Icon }
 import widgets/range_slider { Range }
 import ../rules/bounds { Bounds }
@@ -27,13 +28,13 @@ pub view NumberField(label: Str, amount: Int, bounds: Bounds, on.adjust: Int) {
     value={amount}
     on.change={
       on.adjust(value.clamp(bounds.least, bounds.most))
-      editor.commit_unless_held()
+      editor.report(:value_chosen)
     }
   />
 }
 
 // A whole drag of the thumb makes one change to the effect. If its last value was refused or its
-// touch was interrupted, the browser may send no change event, so the pointer's end commits too.
+// touch was interrupted, the browser may send no change event, so it reports the pointer too.
 pub view Slider(label: Str, amount: Int, bounds: Bounds, on.adjust: Int) {
   <input
     type="range"
@@ -42,9 +43,9 @@ pub view Slider(label: Str, amount: Int, bounds: Bounds, on.adjust: Int) {
     max={bounds.most}
     value={amount}
     on.input={on.adjust(value)}
-    on.change={editor.commit_unless_held()}
-    on.pointerup={editor.commit()}
-    on.pointercancel={editor.commit()}
+    on.change={editor.report(:value_chosen)}
+    on.pointerup={editor.report(:pointer_gone)}
+    on.pointercancel={editor.report(:pointer_gone)}
   />
 }
 
@@ -86,8 +87,8 @@ pub view RangeSetting(
       max={bounds.most}
       value={edit @range}
       on.input={on.adjust(@range)}
-      on.change={editor.commit_unless_held()}
-      on.pointercancel={editor.commit()}
+      on.change={editor.report(:value_chosen)}
+      on.pointercancel={editor.report(:pointer_gone)}
     />
     <div class="ends">
       <NumberField

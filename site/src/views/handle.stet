@@ -67,7 +67,7 @@ fn follow(grip: Grip, event: PointerEvent) {
 fn let_go(event: PointerEvent, is_canceled: Bool) {
   if @dragging?.pointer != event.id { return }
   @dragging = none
-  if is_canceled { editor.cancel_drag() } else { editor.commit() }
+  if is_canceled { editor.cancel_drag() } else { editor.report(:pointer_gone) }
 }
 
 fn nudge(grip: Grip, event: KeyEvent) {
@@ -85,7 +85,7 @@ fn nudge(grip: Grip, event: KeyEvent) {
   event.stop_propagation()
   select(grip)
   editor.adjust(effect => pull(edit effect, grip, right, up))
-  editor.commit_unless_held()
+  editor.report(:value_chosen)
 }
 
 pub view Handle(

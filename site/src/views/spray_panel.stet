@@ -1,10 +1,10 @@
 // How one generation of the selected emitter's particles looks and moves.
 import icons { Icon }
+import ../rules/effect { Emitter }
 import ../rules/spray {
   Lives, Palette, Shape, Speeds, Spray, diameter_bounds, drag_bounds, gravity_bounds, life_bounds,
   speed_bounds, sway_bounds,
 }
-import ../state/editor
 import ../state/selection
 import ./controls { RangeSetting, Setting }
 
@@ -18,16 +18,17 @@ table icon_for(shape: Shape) -> icons.Drawing {
   :bubble   => icons.bubbles
 }
 
+fn apply(edit emitter: Emitter, generation: Int, make_change: fn(edit Spray)) {
+  if edit emitter.spray_of(generation) is some(found) { make_change(edit found) }
+}
+
 pub view SprayPanel(spray: Spray, generation: Int, has_own_color: Bool = true) {
   fn adjust(make_change: fn(edit Spray)) {
-    selection.adjust(it => if edit it.spray_of(generation) is some(found) {
-      make_change(edit found)
-    })
+    selection.adjust(it => apply(edit it, generation, make_change))
   }
 
-  fn pick(make_change: fn(edit Spray)) {
-    adjust(make_change)
-    editor.commit()
+  fn change(make_change: fn(edit Spray)) {
+    selection.change(it => apply(edit it, generation, make_change))
   }
 
   <div class="choices" role="group" aria-label="Shape">
@@ -37,14 +38,14 @@ pub view SprayPanel(spray: Spray, generation: Int, has_own_color: Bool = true) {
         aria-label={shape.label}
         data-tip={shape.label}
         aria-pressed={shape == spray.shape}
-        on.click={pick(it => it.shape = shape)}
+        on.click={change(it => it.shape = shape)}
       >
         <Icon name={icon_for(shape)}/>
       </button>
     }
   </div>
   if has_own_color {
-    <Palettes chosen={spray.palette} on.pick={pick(it => it.palette = value)}/>
+    <Palettes chosen={spray.palette} on.pick={change(it => it.palette = value)}/>
   }
   <Setting
     label="Size"

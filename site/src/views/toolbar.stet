@@ -68,7 +68,7 @@ view LengthPicker() {
     value={editor.current.seconds}
     on.change={
       length.adjust(value)
-      editor.commit_unless_held()
+      editor.report(:value_chosen)
     }
   >
     for seconds in seconds_bounds.least..=seconds_bounds.most {
