@@ -1,6 +1,6 @@
 // The figures that the page shows about a version.
-import ./budget { crowd, crowd_from }
 import ./clip { Frame }
+import ./crowd { crowd, crowd_from }
 import ./effect { Emitter, EmitterId, max_emitters }
 import ./swarm { Particle }
 import ./version { Version }

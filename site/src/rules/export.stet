@@ -1,8 +1,8 @@
 // The file that a game plays. It lists every particle of a version, so the game needs neither the
 // editor's dice nor its thinning to stay within the limit.
 import json { Json }
-import ./budget { crowd }
 import ./clip { frames_per_second }
+import ./crowd { crowd }
 import ./effect { Effect, screen_height, screen_width }
 import ./flight { Flight }
 import ./pair { Pair }

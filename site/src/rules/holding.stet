@@ -3,8 +3,8 @@
 // An emitter with a minimum starts by holding all of its particles. From its last turn to its
 // first, it then lets go of each one that it can do without. The early turns are spread evenly, and
 // so is what's left. A rocket that mustn't be a dud goes with its last spark, or else both stay.
-import ./budget { crowd_from }
 import ./census { Census }
+import ./crowd { crowd_from }
 import ./duds { has_no_duds, is_vital, sparks_are_alike, vital_sparks }
 import ./effect { Effect, EmitterId, Percent, max_emitters }
 import ./swarm { Particle, Swarm }
@@ -208,16 +208,18 @@ fn last_turn_first(particles: [Particle], is_held: [Bool]) -> List<Int> {
 
   claim every later in 0..result.size {
     every earlier in 0..later {
-      place(particles, result[earlier]) < place(particles, result[later])
+      letting_go_place(particles, result[earlier]) < letting_go_place(particles, result[later])
     }
   }
 
   var ids = List.filled_by(particles.size, id => id).filter(id => is_held[id])
-  ids.sort_by(id => place(particles, id))
+  ids.sort_by(id => letting_go_place(particles, id))
   ids
 }
 
-fn place(particles: [Particle], id: Int) -> (Int, Int) { (-particles[id].turn.rank, -id) }
+fn letting_go_place(particles: [Particle], id: Int) -> (Int, Int) {
+  (-particles[id].turn.rank, -id)
+}
 
 proof fn letting_go_takes_one(id: Int, particles: [Particle], is_held: [Bool]) {
   require is_held.size == particles.size, 0 <= id < particles.size, is_held[id]

@@ -1,9 +1,10 @@
 // An effect with both of its versions. The page's phones and its export all come from one of these,
 // so none can be given another effect's particles, or a version that was thinned to another limit.
 import ./bake { bake }
-import ./budget { all_fit, crowd, is_all_settled }
+import ./crowd { crowd }
 import ./duds { has_no_duds }
 import ./effect { Effect }
+import ./fairness { is_all_settled, keeps_the_held_if_they_fit }
 import ./holding { hold, is_needed, meets_the_minimums }
 import ./recipe { belongs }
 import ./version { Version }
@@ -36,11 +37,13 @@ pub type Pair {
     @effect.dudless(),
   )
 
-  claim if all_fit(@held.swarm.particles, @held.is_kept, @effect.limit, @effect.dudless()) {
-    every id in 0..@held.is_kept.size {
-      if @held.is_kept[id] { @lighter.is_kept[id] }
-    }
-  }
+  claim keeps_the_held_if_they_fit(
+    @held.swarm.particles,
+    @held.is_kept,
+    @lighter.is_kept,
+    @effect.limit,
+    @effect.dudless(),
+  )
 
   claim has_no_duds(@held.swarm.particles, @held.is_kept, @effect.dudless())
   claim has_no_duds(@lighter.swarm.particles, @lighter.is_kept, @effect.dudless())

@@ -1,10 +1,11 @@
 // These are the brief's rules, stated about the two versions that the page shows. Each is proved
 // for every swarm, limit and frame, and whichever particles are held.
-import ./budget { crowd, crowd_from, rivals }
 import ./census { Census, covers }
+import ./crowd { crowd, crowd_from }
 import ./duds { needs_a_spark }
 import ./effect { Effect, Emitter, EmitterId, Limit, ids_differ }
 import ./export { Entry, Export }
+import ./fairness { rivals }
 import ./flight { Point }
 import ./pair { Pair }
 import ./sprite { pose }

@@ -1,10 +1,12 @@
 // A version is a swarm, and a choice of which of its particles to show. The original and the
 // lighter version share one swarm, which can't be changed, so thinning has no way to alter a path.
-import ./budget { all_fit, crowd, is_all_settled, lost_its_parent }
+import ./crowd { crowd, lost_its_parent }
 import ./duds { has_no_duds }
 import ./effect { EmitterId, Limit }
+import ./fairness { is_all_settled, keeps_the_held_if_they_fit }
 import ./sprite { Sprite, pose }
 import ./swarm { Swarm }
+import ./thinning { thin }
 
 pub type Version { pub readonly swarm: Frozen<Swarm>, pub readonly is_kept: List<Bool> }
   claim @is_kept.size == @swarm.particles.size
@@ -36,13 +38,9 @@ pub fn Version.filled_to(self, limit: Limit, dudless: [EmitterId]) -> Version {
   claim every frame: Int { crowd(@swarm.particles, result.is_kept, frame) <= limit }
   claim is_all_settled(@swarm.particles, @is_kept, result.is_kept, limit, dudless)
   claim has_no_duds(@swarm.particles, result.is_kept, dudless)
-  claim if all_fit(@swarm.particles, @is_kept, limit, dudless) {
-    every id in 0..@is_kept.size {
-      if @is_kept[id] { result.is_kept[id] }
-    }
-  }
+  claim keeps_the_held_if_they_fit(@swarm.particles, @is_kept, result.is_kept, limit, dudless)
 
-  Version { swarm: @swarm, is_kept: budget.thin(@swarm, @is_kept, limit, dudless) }
+  Version { swarm: @swarm, is_kept: thin(@swarm, @is_kept, limit, dudless) }
 }
 
 pub fn Version.shows(self, id: Int, frame: Int) -> Bool {
