@@ -128,6 +128,9 @@ fn Clip.first_number(self, frame: Frame) -> Int {
     invariant 0 <= position < @keys.size and total == parts_up_to(self, position)
     invariant position == 0 or frame >= @keys[position].frame
 
+    // This shows that the products below can't overflow.
+    invariant 0 <= total <= position * 2 * max_rate * (latest_key - earliest_key)
+
     (from, to) = (@keys[position], @keys[position + 1])
     (span, width) = (to.frame - from.frame, frame - from.frame)
     if width < span {
