@@ -132,15 +132,11 @@ pub fn hold(original: Version, effect: Effect) -> Version {
 
     if not is_held[id] { continue }
     particle = particles[id]
-    first = if particle.parent is some(rocket) and is_last_held(id, sparks[rocket], is_held) {
-      rocket
-    } else {
-      id
-    }
-
+    dud = dud_without(id, particle, sparks, is_held)
     proof sparks_are_alike(id, sparks, original.swarm, dudless)
-    prove (first != id) == is_last_spark(id, particles, is_held, dudless)
-    (start, end) = (particles[first].born, min(particle.dies, length))
+    prove (dud is not none) == is_last_spark(id, particles, is_held, dudless)
+    start = if dud is some(rocket) { particles[rocket].born } else { particle.born }
+    end = min(particle.dies, length)
     if has_held_child[id] or spare[particle.emitter][start..end].has(0) {
       if particle.parent is some(parent) { has_held_child[parent] = true }
       continue
@@ -151,12 +147,15 @@ pub fn hold(original: Version, effect: Effect) -> Version {
     }
 
     spec was_held = is_held
-    proof letting_go_keeps_families(id, first, original.swarm, is_held, dudless)
+    proof letting_go_keeps_families(id, dud, original.swarm, is_held, dudless)
     proof letting_go_takes_one(id, particles, is_held)
     is_held[id] = false
-    proof if first != id { letting_go_takes_one(first, particles, is_held) }
-    is_held[first] = false
-    prove identical(is_held, was_held.with_item_at(id, false).with_item_at(first, false))
+    if dud is some(rocket) {
+      proof letting_go_takes_one(rocket, particles, is_held)
+      is_held[rocket] = false
+    }
+
+    prove identical(is_held, held_without(id, dud, was_held))
     prove every earlier in 0..turn { is_held[order[earlier]] == was_held[order[earlier]] }
     spec before = spare
     use_spare(edit spare[particle.emitter], start, end)
@@ -173,8 +172,11 @@ pub fn hold(original: Version, effect: Effect) -> Version {
   original.only(is_held)
 }
 
-fn is_last_held(id: Int, sparks: [Int], is_held: [Bool]) -> Bool {
-  not sparks.is_empty() and sparks.all(spark => spark == id or not is_held[spark])
+// The rocket that would be left a dud without this particle, and so has to go with it.
+fn dud_without(id: Int, particle: Particle, sparks: [List<Int>], is_held: [Bool]) -> Int? {
+  rocket = try particle.parent
+  is_last = not sparks[rocket].is_empty() and sparks[rocket].all(it => it == id or not is_held[it])
+  if is_last { rocket } else { none }
 }
 
 // For each emitter's id and each frame, how many particles are alive beyond its minimum.
@@ -232,22 +234,26 @@ proof fn letting_go_takes_one(id: Int, particles: [Particle], is_held: [Bool]) {
   }
 }
 
+spec fn held_without(id: Int, dud: Int?, is_held: [Bool]) -> [Bool] {
+  require 0 <= id < is_held.size, if dud is some(rocket) { 0 <= rocket < is_held.size }
+
+  fewer = is_held.with_item_at(id, false)
+  if dud is some(rocket) { fewer.with_item_at(rocket, false) } else { fewer }
+}
+
 // A particle that has no held child can go, and takes its rocket if it's the last spark.
 proof fn letting_go_keeps_families(
   id: Int,
-  first: Int,
+  dud: Int?,
   swarm: Swarm,
   is_held: [Bool],
   dudless: [EmitterId],
 ) {
   spec particles = swarm.particles
 
-  require is_held.size == particles.size, 0 <= id < particles.size, 0 <= first < particles.size
-  require if is_last_spark(id, particles, is_held, dudless) {
-    particles[id].parent == first
-  } else {
-    first == id
-  }
+  require is_held.size == particles.size, 0 <= id < particles.size
+  require dud
+    == if is_last_spark(id, particles, is_held, dudless) { particles[id].parent } else { none }
 
   require has_no_duds(particles, is_held, dudless)
   require every other in 0..particles.size {
@@ -256,7 +262,7 @@ proof fn letting_go_keeps_families(
     }
   }
 
-  spec after = is_held.with_item_at(id, false).with_item_at(first, false)
+  spec after = held_without(id, dud, is_held)
   claim has_no_duds(particles, after, dudless)
   claim every other in 0..particles.size {
     if after[other] and particles[other].parent is some(parent) { after[parent] }
