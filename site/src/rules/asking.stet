@@ -30,6 +30,8 @@ pub fn asking_order(swarm: Swarm, is_held: [Bool]) -> List<Int> {
 
   particles = swarm.particles
   ranks = ranks_given(swarm, is_held)
+
+  // A parent is held if its child is, is as important, has no later rank, and wins a tie by its id.
   prove every id in 0..particles.size {
     if particles[id].parent is some(parent) {
       asking_place(particles, is_held, ranks, parent) < asking_place(particles, is_held, ranks, id)

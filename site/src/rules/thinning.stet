@@ -1,7 +1,7 @@
 // Thinning decides which particles fit a limit. They ask for room in turn, the held ones and
 // then the rest, each from the most important. A particle gets room if its parent did and there's
 // space on every frame of its life. A rocket that mustn't be a dud only gets room with a spark,
-// which has the rocket's own right to it.
+// which has the rocket's own right to it. fairness.stet defines the words in the claims.
 import ./asking { asking_order }
 import ./crowd { crowd, lost_its_parent }
 import ./duds { has_no_duds, vital_sparks }
@@ -42,6 +42,7 @@ pub fn thin(swarm: Swarm, is_held: [Bool], limit: Limit, dudless: [EmitterId]) -
   var alive = List.filled(horizon, 0)
   spec var is_favored = is_held
   for turn, id in order {
+    // thinning_proof.stet says what these mean, and why each turn keeps them true.
     invariant counts_the_kept(alive, particles, is_kept)
     invariant is_on_course(turn, order, particles, is_held, is_favored, is_kept, limit, dudless)
 

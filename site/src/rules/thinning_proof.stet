@@ -139,15 +139,12 @@ pub proof fn turn_is_fair(
   claim is_on_course(turn + 1, order, particles, is_held, favored, kept, limit, dudless)
 
   sparks_are_alike(id, sparks, swarm, dudless)
+
+  // If the held particles all fit, none is refused. Its parent has been kept, and its place is
+  // free.
   if all_fit(particles, is_held, limit, dudless) and is_held[id] {
     held_leave_room(particles, is_held, is_kept)
-    if particles[id].parent is some(parent) {
-      prove order.has(parent) and is_held[parent]
-      prove any earlier in 0..turn { order[earlier] == parent }
-    }
-
-    prove not lost_its_parent(particles[id], is_kept)
-    prove fits(particles[id], particles, is_kept, limit)
+    if particles[id].parent is some(parent) { prove order.has(parent) and is_held[parent] }
     prove every spark in sparks[id] {
       if is_held[spark] { fits(particles[spark], particles, is_kept, limit) }
     }
@@ -155,6 +152,7 @@ pub proof fn turn_is_fair(
     prove room != :refused
   }
 
+  // All that's kept so far is this particle's rival, so a full frame crowds it out.
   all_are_rivals(id, particles, is_favored, is_kept)
   if room == :refused {
     prove lost_its_parent(particles[id], is_kept)
